@@ -1,0 +1,25 @@
+# Notes
+
+## Open questions
+SPEC.md is a brief, so these were decided without the owner.
+
+- **Should a robot outlive its connection?** Here each connection has a robot of its own, so that
+  tests can't disturb each other. Nothing is saved, and the simulation ends with the connection.
+- **What is a seed lot?** Cells only have a species and a leaf area, but two lots can be of one
+  species. So the client declares each lot, and names it for each tray. A lot has one species and
+  one size of tray.
+- **What is the grade?** A seedling passes if it's of its lot's species, and has at least the lot's
+  minimum leaf area. One of another species is discarded however large it is.
+- **What happens to a lot's last seedlings, which can't fill a tray?** They leave in a tray that's
+  marked partial, and only once the client has said that the lot is finished.
+- **How are the grippers linked?** They're fixed along one bar, so they travel and go down together,
+  but each opens and closes by itself.
+
+## Rules that must always hold
+1. No seedling is lost or counted twice. Each is in a tray, in a gripper or recorded as discarded.
+2. Nothing is planted into an occupied cell.
+3. Seed lots are never mixed.
+4. A tray leaves as complete only when every cell holds a seedling that meets the grade.
+5. A seedling that meets the grade is never thrown away.
+6. A tray's map gives the true origin of every seedling that was moved.
+7. A finished lot yields as many complete trays as its good seedlings can fill.
