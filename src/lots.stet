@@ -1,0 +1,15 @@
+// Seed lots, and the grade that their seedlings have to meet.
+
+// The most rows or columns in a tray. The largest trays in common use have 16 by 32 cells.
+pub const max_side = 32
+
+pub type Side = Int where 1 <= it <= max_side
+pub type LeafArea = Int where it >= 0  // In square millimeters.
+pub type Name = Text where is_name(it)
+
+fn is_name(text: Str) -> Bool {
+  1 <= text.size <= 32 and text.bytes.all(c => c is 'a'..='z' | 'A'..='Z' | '0'..='9' | '-' | '_')
+}
+
+// A batch of seed of one species, sown in trays of one size.
+pub data Lot { name: Name, species: Name, min_leaf_area: LeafArea, rows: Side, columns: Side }

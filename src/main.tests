@@ -1,0 +1,86 @@
+// These tests run the real main on a simulated network and clock.
+import tasks
+import server/scenarios { checkpoint, close, send_sigterm, wait, write_bytes }
+
+fn with_server(scenario: fn()) {
+  scenarios.run(main, settings: ["--listen", "127.0.0.1:8090"], scenario)
+}
+
+// Sends a line on the named connection, and returns the lines that arrive within a second.
+fn send(line: Str, connection: Str = "client") -> List<Text> {
+  write_bytes(connection, "{line}\n", 1s).bytes().utf8_lossy().lines().map(reply => copy reply)
+}
+
+fn receive() -> Text { write_bytes("client", "", 1s).bytes().utf8_lossy() }
+
+// Sends a line, and returns the code that it's refused with.
+fn refusal_of(line: Str) -> Text? {
+  [reply] = send(line)[..] else return none
+  ["ERR", code, ..] = reply.words().list()[..] else return none
+  code
+}
+
+test "a lot is declared once" with scenarios {
+  with_server(() => {
+    expect send("LOT P27 pine 300 2 4") == ["OK"]
+    expect send("LOT P27 fir 100 1 1") == ["ERR lot_exists a lot already has that name"]
+    expect refusal_of("LOT P28 pine") == "bad_arguments"
+    expect send("LOT P28 pine 300 2 4\r") == ["OK"]
+  })
+}
+
+test "a robot has room for a thousand lots" with scenarios {
+  with_server(() => {
+    lines = List.filled_by(1_000, i => "LOT L{i} pine 300 2 4")
+    expect send(lines.join("\n")).count(reply => reply == "OK") == 1_000
+    expect refusal_of("LOT more pine 300 2 4") == "too_many_lots"
+  })
+}
+
+test "each connection has a robot of its own" with scenarios {
+  with_server(() => {
+    lot = "LOT P27 pine 300 2 4"
+    replies = simulate(only: [], () => tasks.map_index(3, i => send(lot, "client-{i}")))
+    expect replies.all(reply => reply == ["OK"])
+
+    close("client-0")
+    expect send(lot, "client-0") == ["OK"]
+  })
+}
+
+test "nothing runs after QUIT, an unknown command or an overlong line" with scenarios {
+  with_server(() => {
+    endings: List<(Text, Text)> = [
+      ("QUIT", "OK\n"),
+      ("HELLO", "ERR unknown_command there is no such command\n"),
+      ("LOT {"a".repeat(70_000)}", "BYE line_too_long\n"),
+    ]
+    for i, (line, goodbye) in endings {
+      reply = write_bytes("client-{i}", "{line}\nLOT P27 pine 300 2 4\n", 5s)
+      expect reply.bytes().utf8_lossy() == goodbye
+      expect reply.is_closed()
+    }
+  })
+}
+
+test "a client that's silent for an hour is told why it's dropped" with scenarios {
+  with_server(() => {
+    expect send("LOT P27 pine 300 2 4") == ["OK"]
+    wait(59m, jumps: 2)
+    expect receive() == ""
+    wait(2m)
+    expect receive() == "BYE idle\n"
+  })
+}
+
+test "a shutdown doesn't wait for an idle client" with scenarios {
+  with_server(() => {
+    expect send("LOT P27 pine 300 2 4") == ["OK"]
+    since = checkpoint()
+    send_sigterm()
+    expect since.exit_codes() == [0]
+    elapsed_ms = checkpoint().at - since.at
+    expect elapsed_ms < 1000
+    expect receive() == "BYE shutting_down\n"
+  })
+}

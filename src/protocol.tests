@@ -1,0 +1,21 @@
+test "a lot is parsed, however its words are spaced" {
+  lot = Lot { name: "P-27", species: "pine", min_leaf_area: 300, rows: 1, columns: 32 }
+  expect parse(" LOT  P-27 pine\t300 1 32 ") == :declare_lot(lot)
+}
+
+test "a malformed lot is refused" {
+  expect parse("LOT P27 pine 300 2") fails :bad_arguments
+  expect parse("LOT P27 pi:ne 300 2 4") fails :bad_name
+  expect parse("LOT {"a".repeat(33)} pine 300 2 4") fails :bad_name
+  expect parse("LOT P27 pine {each("-1", "1.5", "9223372036854775808")} 2 4") fails :bad_number
+  expect parse("LOT P27 pine 300 {each("0 4", "2 0", "33 4", "2 33")}") fails :bad_number
+}
+
+test "a line that isn't a command is refused" {
+  expect parse(each("", "lot", "HELLO 1")) fails :unknown_command
+  expect parse([0xff]) fails :unknown_command
+}
+
+test "no line makes the parser panic" (line: List<u8>) {
+  _ = parse(line) catch _ { return }
+}

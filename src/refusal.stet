@@ -1,0 +1,9 @@
+// Why a command was refused. The client is sent the case's name and its explanation.
+pub table Refusal | explanation: Str {
+  unknown_command | "there is no such command"
+  bad_arguments   | "the command has too many or too few arguments"
+  bad_name        | "a name is 1 to 32 letters, digits, hyphens and underscores"
+  bad_number      | "a number is malformed or out of range"
+  lot_exists      | "a lot already has that name"
+  too_many_lots   | "the robot has no room for another lot"
+}

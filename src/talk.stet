@@ -1,0 +1,57 @@
+// Handles one connection, which has a robot of its own. A reply is any number of lines of data, and
+// then a line that begins with OK or ERR.
+import net
+import server/listener
+import ./protocol { Command }
+import ./refusal { Refusal }
+import ./robot { Robot }
+
+const max_line_size = 64 << 10
+
+pub const options: listener.Options = listener.Options {
+  idle_timeout: 1h,  // A robot ends with its connection, so allow for a client in a debugger.
+  request_read_timeout: 30s,
+  shutdown_timeout: 4s,
+  files_per_connection: 0,
+}
+
+pub fn handle_connection(edit connection: listener.Connection) {
+  var robot = Robot()
+  loop {
+    connection.mark_idle()  // A shutdown doesn't wait for a connection that is between requests.
+    line = connection.read_line(max_line_size)
+    {
+      command = protocol.parse(line)
+      respond(edit connection, edit robot, command)
+      if command is :quit { return }
+    } catch Refusal(refusal) {
+      connection.send("ERR {refusal.name} {refusal.explanation}\n")
+
+      // The client may be speaking another protocol, so its later lines mustn't run as commands.
+      if refusal is :unknown_command { return }
+    }
+  }
+}
+
+fn respond(edit connection: listener.Connection, edit robot: Robot, command: Command) {
+  reply: Text = match command {
+    :declare_lot(lot) => {
+      robot.declare_lot(lot)
+      "OK\n"
+    }
+    :quit => "OK\n"
+  }
+
+  connection.send(reply)
+}
+
+// The listener calls this whenever a connection ends, unless handle_connection returned normally.
+pub fn send_goodbye(socket: net.Conn, reason: listener.EndReason) {
+  match reason {
+    :full => _ = Net.write(socket, "BYE busy\n")
+    :idle => _ = Net.write(socket, "BYE idle\n")
+    :too_long => _ = Net.write(socket, "BYE line_too_long\n")
+    :draining => _ = Net.write(socket, "BYE shutting_down\n")
+    :stopped(_) | :closed | :aborted => {}
+  }
+}
