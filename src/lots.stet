@@ -1,4 +1,4 @@
-// Seed lots, and the grade that their seedlings have to meet.
+// Seed lots, their seedlings, and the grade that those have to meet.
 
 // The most rows or columns in a tray. The largest trays in common use have 16 by 32 cells.
 pub const max_side = 32
@@ -13,3 +13,14 @@ fn is_name(text: Str) -> Bool {
 
 // A batch of seed of one species, sown in trays of one size.
 pub data Lot { name: Name, species: Name, min_leaf_area: LeafArea, rows: Side, columns: Side }
+
+// Cells are numbered from 0, along each row in turn.
+pub fn Lot.cell_count(self) -> Int { @rows * @columns }
+
+// What the client says is growing in a cell.
+pub data Reading { species: Name, leaf_area: LeafArea }
+
+pub data Place { tray: Int, cell: Int }
+
+// Its origin is where it was when it was fed in, which tells it apart from every other seedling.
+pub data Seedling { lot: Name, reading: Reading, origin: Place }

@@ -37,6 +37,37 @@ test "a robot has room for a thousand lots" with scenarios {
   })
 }
 
+test "trays are numbered as they're fed in, and their maps show what was described" with scenarios {
+  with_server(() => {
+    expect send("LOT P27 pine 300 2 2") == ["OK"]
+    expect send("TRAY P27 . . / . .") == ["OK 1"]
+    expect send("TRAY P27 pine:420 . / birch:900 pine:80") == ["OK 2"]
+    expect send("MAP 2")
+      == ["TRAY 2 P27 ungraded 3/4", "ROW 1 pine:420 .", "ROW 2 birch:900 pine:80", "OK"]
+    expect refusal_of("MAP 3") == "no_such_tray"
+  })
+}
+
+test "a tray that doesn't fit a lot is refused, and takes no number" with scenarios {
+  with_server(() => {
+    expect refusal_of("TRAY P27 . . / . .") == "no_such_lot"
+    expect send("LOT P27 pine 300 2 2") == ["OK"]
+    for cells in [". . . .", ". / . . .", ". . / . . /", ". . / . . / . .", "/"] {
+      expect refusal_of("TRAY P27 {cells}") == "wrong_shape"
+    }
+
+    expect send("TRAY P27 . . / . .") == ["OK 1"]
+  })
+}
+
+test "a robot has room for a hundred trays" with scenarios {
+  with_server(() => {
+    expect send("LOT P27 pine 300 1 1") == ["OK"]
+    expect send(List.filled(100, "TRAY P27 pine:420").join("\n")).last() == "OK 100"
+    expect refusal_of("TRAY P27 pine:420") == "too_many_trays"
+  })
+}
+
 test "each connection has a robot of its own" with scenarios {
   with_server(() => {
     lot = "LOT P27 pine 300 2 4"

@@ -1,8 +1,12 @@
 // Parses a line into a command. README.md lists the commands.
-import ./lots { LeafArea, Lot, Name, Side }
+import ./lots { LeafArea, Lot, Name, Reading, Side }
 import ./refusal { Refusal }
 
-pub type Command = declare_lot(Lot) | quit
+pub type Command =
+  | declare_lot(Lot)
+  | feed(lot: Name, rows: List<List<Reading?>>)
+  | map(tray: Int)
+  | quit
 
 pub fn parse(line: [u8]) -> Command {
   text = line.utf8() else fail Refusal.unknown_command
@@ -15,13 +19,25 @@ pub fn parse(line: [u8]) -> Command {
       rows: parse_side(rows),
       columns: parse_side(columns),
     })
+    ["TRAY", lot, _, ..] => :feed(parse_name(lot), parse_rows(words[2..]))
+    ["MAP", tray] => :map(parse_number(tray))
     ["QUIT"] => :quit
     [word, ..] if is_command(word) => fail Refusal.bad_arguments
     else => fail Refusal.unknown_command
   }
 }
 
-fn is_command(word: Str) -> Bool { word is "LOT" | "QUIT" }
+fn is_command(word: Str) -> Bool { word is "LOT" | "TRAY" | "MAP" | "QUIT" }
+
+fn parse_rows(words: [Str]) -> List<List<Reading?>> {
+  words.split_where(word => word == "/").map(row => row.map(word => parse_cell(word)))
+}
+
+fn parse_cell(word: Str) -> Reading? {
+  if word == "." { return none }
+  (species, some(leaf_area)) = word.cut(':') else fail Refusal.bad_cell
+  Reading { species: parse_name(species), leaf_area: parse_leaf_area(leaf_area) }
+}
 
 fn parse_name(word: Str) -> Name { Name.of(word) else fail Refusal.bad_name }
 

@@ -11,6 +11,19 @@ test "a malformed lot is refused" {
   expect parse("LOT P27 pine 300 {each("0 4", "2 0", "33 4", "2 33")}") fails :bad_number
 }
 
+test "a tray is parsed row by row" {
+  pine = Reading { species: "pine", leaf_area: 420 }
+  birch = Reading { species: "birch", leaf_area: 0 }
+  expect parse("TRAY P27 pine:420 . / . birch:0") == :feed("P27", [[pine, none], [none, birch]])
+}
+
+test "a malformed tray is refused" {
+  expect parse("TRAY P27") fails :bad_arguments
+  expect parse("TRAY P27 . {each("pine", "..", "420")}") fails :bad_cell
+  expect parse("TRAY P27 :420") fails :bad_name
+  expect parse("TRAY P27 pine:{each("", "-1", "4:2", "420/pine:1")}") fails :bad_number
+}
+
 test "a line that isn't a command is refused" {
   expect parse(each("", "lot", "HELLO 1")) fails :unknown_command
   expect parse([0xff]) fails :unknown_command

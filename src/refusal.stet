@@ -6,4 +6,9 @@ pub table Refusal | explanation: Str {
   bad_number      | "a number is malformed or out of range"
   lot_exists      | "a lot already has that name"
   too_many_lots   | "the robot has no room for another lot"
+  no_such_lot     | "no lot has that name"
+  bad_cell        | "a cell is SPECIES:AREA, or a dot if it is empty"
+  wrong_shape     | "the tray does not have its lot's rows and columns"
+  too_many_trays  | "the robot has no room for another tray"
+  no_such_tray    | "no tray in the robot has that number"
 }

@@ -1,10 +1,13 @@
 // One client's robot, and the commands that change it. A refused command changes nothing.
-import ./lots { Lot, Name }
+import ./lots { Lot, Name, Reading }
+import ./machine { Machine }
 import ./refusal { Refusal }
+import ./trays { Tray }
 
 const max_lots = 1_000
+const max_trays = 100  // In the machine at one time.
 
-pub type Robot { lots: Map<Name, Lot> = Map() }
+pub type Robot { pub readonly machine: Machine = Machine(), lots: Map<Name, Lot> = Map() }
 
 pub fn Robot.new() -> Robot { Robot {} }
 
@@ -14,4 +17,18 @@ pub fn Robot.declare_lot(edit self, lot: Lot) {
   if @lots.has(lot.name) { fail Refusal.lot_exists }
   if @lots.size >= max_lots { fail Refusal.too_many_lots }
   @lots[lot.name] = lot
+}
+
+// Returns the new tray's number.
+pub fn Robot.feed(edit self, lot_name: Name, rows: [List<Reading?>]) -> Int {
+  claim if fails { identical(self, old self) }
+
+  lot = @lots.get(lot_name) else fail Refusal.no_such_lot
+  if rows.size != lot.rows or rows.any(row => row.size != lot.columns) { fail Refusal.wrong_shape }
+  if @machine.trays.size >= max_trays { fail Refusal.too_many_trays }
+  @machine.feed(lot, rows.flat_map(row => row))
+}
+
+pub fn Robot.tray(self, number: Int) -> read Tray {
+  @machine.trays.first_where(tray => tray.number == number) else fail Refusal.no_such_tray
 }

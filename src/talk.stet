@@ -4,6 +4,7 @@ import net
 import server/listener
 import ./protocol { Command }
 import ./refusal { Refusal }
+import ./replies
 import ./robot { Robot }
 
 const max_line_size = 64 << 10
@@ -39,6 +40,8 @@ fn respond(edit connection: listener.Connection, edit robot: Robot, command: Com
       robot.declare_lot(lot)
       "OK\n"
     }
+    :feed(lot, rows) => "OK {robot.feed(lot, rows)}\n"
+    :map(tray) => "{replies.tray_map(robot.tray(tray))}OK\n"
     :quit => "OK\n"
   }
 
