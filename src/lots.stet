@@ -24,3 +24,18 @@ pub data Place { tray: Int, cell: Int }
 
 // Its origin is where it was when it was fed in, which tells it apart from every other seedling.
 pub data Seedling { lot: Name, reading: Reading, origin: Place }
+
+pub type Defect = wrong_species | weak
+
+// Returns why a seedling fails the grade, or none if it passes.
+pub fn Lot.defect_of(self, reading: Reading) -> Defect? {
+  if reading.species != @species { return :wrong_species }
+  if reading.leaf_area < @min_leaf_area { :weak } else { none }
+}
+
+// What a planting crew expects of each seedling in a tray of this lot.
+pub spec fn Lot.accepts(self, seedling: Seedling) -> Bool {
+  seedling.lot == @name
+    and seedling.reading.species == @species
+    and seedling.reading.leaf_area >= @min_leaf_area
+}

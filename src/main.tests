@@ -68,6 +68,44 @@ test "a robot has room for a hundred trays" with scenarios {
   })
 }
 
+test "grading blows out weak seedlings and other species, and records why" with scenarios {
+  with_server(() => {
+    expect send("LOT P27 pine 300 2 3") == ["OK"]
+    expect send("TRAY P27 pine:300 pine:299 . / birch:900 Pine:1 pine:0") == ["OK 1"]
+    expect send("RUN") == ["GRADE 1 kept=1 discarded=4", "OK idle"]
+    expect send("MAP 1") == [
+      "TRAY 1 P27 waiting 1/6",
+      "ROW 1 pine:300 . .",
+      "ROW 2 . . .",
+      "DISCARD r1c2 pine:299 weak",
+      "DISCARD r2c1 birch:900 wrong_species",
+      "DISCARD r2c2 Pine:1 wrong_species",
+      "DISCARD r2c3 pine:0 weak",
+      "OK",
+    ]
+    expect send("COLLECT") == ["OK none"]
+  })
+}
+
+test "a full or an empty tray is released, and is collected once" with scenarios {
+  with_server(() => {
+    expect send("LOT P27 pine 300 1 2") == ["OK"]
+    expect send("TRAY P27 pine:420 pine:510\nTRAY P27 . pine:80") == ["OK 1", "OK 2"]
+    expect send("STEP") == ["GRADE 1 kept=2 discarded=0", "OK"]
+    expect send("COLLECT") == ["OK none"]
+    expect send("RUN")
+      == ["RELEASE 1 complete", "GRADE 2 kept=0 discarded=1", "RELEASE 2 empty", "OK idle"]
+    expect send("STEP") == ["OK idle"]
+
+    expect send("COLLECT") == ["TRAY 1 P27 complete 2/2", "ROW 1 pine:420 pine:510", "OK"]
+    expect send("COLLECT")
+      == ["TRAY 2 P27 empty 0/2", "ROW 1 . .", "DISCARD r1c2 pine:80 weak", "OK"]
+    expect send("COLLECT") == ["OK none"]
+    expect refusal_of("MAP 1") == "no_such_tray"
+    expect send("TRAY P27 . .") == ["OK 3"]
+  })
+}
+
 test "each connection has a robot of its own" with scenarios {
   with_server(() => {
     lot = "LOT P27 pine 300 2 4"

@@ -6,6 +6,9 @@ pub type Command =
   | declare_lot(Lot)
   | feed(lot: Name, rows: List<List<Reading?>>)
   | map(tray: Int)
+  | step
+  | run
+  | collect
   | quit
 
 pub fn parse(line: [u8]) -> Command {
@@ -21,13 +24,18 @@ pub fn parse(line: [u8]) -> Command {
     })
     ["TRAY", lot, _, ..] => :feed(parse_name(lot), parse_rows(words[2..]))
     ["MAP", tray] => :map(parse_number(tray))
+    ["STEP"] => :step
+    ["RUN"] => :run
+    ["COLLECT"] => :collect
     ["QUIT"] => :quit
     [word, ..] if is_command(word) => fail Refusal.bad_arguments
     else => fail Refusal.unknown_command
   }
 }
 
-fn is_command(word: Str) -> Bool { word is "LOT" | "TRAY" | "MAP" | "QUIT" }
+fn is_command(word: Str) -> Bool {
+  word is "LOT" | "TRAY" | "MAP" | "STEP" | "RUN" | "COLLECT" | "QUIT"
+}
 
 fn parse_rows(words: [Str]) -> List<List<Reading?>> {
   words.split_where(word => word == "/").map(row => row.map(word => parse_cell(word)))

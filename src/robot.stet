@@ -1,7 +1,8 @@
 // One client's robot, and the commands that change it. A refused command changes nothing.
 import ./lots { Lot, Name, Reading }
-import ./machine { Machine }
+import ./machine { Action, Machine }
 import ./refusal { Refusal }
+import ./schedule
 import ./trays { Tray }
 
 const max_lots = 1_000
@@ -28,6 +29,15 @@ pub fn Robot.feed(edit self, lot_name: Name, rows: [List<Reading?>]) -> Int {
   if @machine.trays.size >= max_trays { fail Refusal.too_many_trays }
   @machine.feed(lot, rows.flat_map(row => row))
 }
+
+// Does the next thing that there is to do, and returns it.
+pub fn Robot.step(edit self) -> Action? {
+  action = try schedule.next_action(@machine)
+  @machine.perform(action)
+  action
+}
+
+pub fn Robot.collect(edit self) -> Tray? { @machine.collect() }
 
 pub fn Robot.tray(self, number: Int) -> read Tray {
   @machine.trays.first_where(tray => tray.number == number) else fail Refusal.no_such_tray

@@ -1,6 +1,7 @@
 // Handles one connection, which has a robot of its own. A reply is any number of lines of data, and
 // then a line that begins with OK or ERR.
 import net
+import tasks
 import server/listener
 import ./protocol { Command }
 import ./refusal { Refusal }
@@ -42,10 +43,30 @@ fn respond(edit connection: listener.Connection, edit robot: Robot, command: Com
     }
     :feed(lot, rows) => "OK {robot.feed(lot, rows)}\n"
     :map(tray) => "{replies.tray_map(robot.tray(tray))}OK\n"
+    :step => if step(edit connection, edit robot) { "OK\n" } else { "OK idle\n" }
+    :run => {
+      while step(edit connection, edit robot) {}
+      "OK idle\n"
+    }
+    :collect => if robot.collect() is some(tray) {
+      "{replies.tray_map(tray)}OK\n"
+    } else {
+      "OK none\n"
+    }
     :quit => "OK\n"
   }
 
   connection.send(reply)
+}
+
+// Has the robot do one thing, and reports it. Returns false if there was nothing to do.
+fn step(edit connection: listener.Connection, edit robot: Robot) -> Bool {
+  action = robot.step() else return false
+  connection.send(replies.action_line(robot.machine, action))
+
+  // Connections share one core, so a long run has to give the others their turns.
+  if not tasks.yield_now() { fail listener.EndReason.aborted }
+  true
 }
 
 // The listener calls this whenever a connection ends, unless handle_connection returned normally.

@@ -2,7 +2,11 @@
 import ./lots { Lot, Place, Reading, Seedling }
 
 pub type Stage =
-  | ungraded  // It's as it was fed in.
+  | ungraded           // It's as it was fed in.
+  | waiting            // It has been graded, and its gaps may be filled.
+  | released(Outcome)  // It's ready to be collected.
+
+pub type Outcome = complete | partial | empty
 
 pub type Tray {
   pub readonly number: Int,
@@ -10,6 +14,7 @@ pub type Tray {
   pub readonly stage: Stage,
   pub readonly cells: List<Seedling?>,
   pub readonly seedling_count: Int,
+  pub readonly discards: List<Seedling> = [],  // What was blown out of this tray.
 }
   claim @cells.size == @lot.cell_count()
   claim @seedling_count == @cells.count(cell => cell is not none)
@@ -17,6 +22,20 @@ pub type Tray {
   // A tray only holds seedlings of its own lot.
   claim every cell in @cells {
     if cell is some(seedling) { seedling.lot == @lot.name }
+  }
+
+  // Once it's graded, they all meet the grade. None that met it was discarded.
+  claim @stage is :ungraded or every cell in @cells {
+    if cell is some(seedling) { @lot.accepts(seedling) }
+  }
+  claim every seedling in @discards { not @lot.accepts(seedling) }
+
+  // A complete tray has a good seedling in every cell, and an empty one has none at all.
+  claim if @stage is :released(:complete) {
+    every cell in @cells { cell is some(seedling) and @lot.accepts(seedling) }
+  }
+  claim if @stage is :released(:empty) {
+    every cell in @cells { cell is none }
   }
 
 pub fn Tray.new(number: Int, lot: Lot, readings: [Reading?]) -> Tray {
@@ -40,4 +59,36 @@ pub fn Tray.new(number: Int, lot: Lot, readings: [Reading?]) -> Tray {
 
   seedling_count = cells.count(cell => cell is not none)
   Tray { number, lot, stage: :ungraded, cells, seedling_count }
+}
+
+pub fn Tray.gap_count(self) -> Int { @cells.size - @seedling_count }
+
+pub fn Tray.is_on_bench(self) -> Bool { @stage is :waiting }
+
+// Whether it's on the bench with no gaps left to fill, or no seedlings left to give.
+pub fn Tray.is_done(self) -> Bool {
+  @is_on_bench() and (@gap_count() == 0 or @seedling_count == 0)
+}
+
+// Blows out each seedling that fails the grade.
+pub fn Tray.grade(edit self) {
+  proved require @stage is :ungraded
+
+  for at in 0..@cells.size {
+    if @cells[at] is some(seedling) and @lot.defect_of(seedling.reading) is not none {
+      @discards.push(seedling)
+      @cells[at] = none
+      @seedling_count -= 1
+    }
+  }
+
+  @stage = :waiting
+}
+
+pub fn Tray.release(edit self) {
+  proved require @is_on_bench()
+
+  @stage = :released(
+    if @gap_count() == 0 { :complete } else if @seedling_count == 0 { :empty } else { :partial }
+  )
 }
