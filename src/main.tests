@@ -106,6 +106,19 @@ test "a full or an empty tray is released, and is collected once" with scenarios
   })
 }
 
+test "the status accounts for seedlings after their tray has left" with scenarios {
+  with_server(() => {
+    expect send("LOT P27 pine 300 1 2") == ["OK"]
+    for cells in ["pine:420 pine:510", ". pine:80", "pine:90 pine:330"] {
+      _ = send("TRAY P27 {cells}")
+    }
+
+    _ = send("RUN\nCOLLECT\nCOLLECT")
+    expect send("STATUS")
+      == ["TRAY 3 P27 waiting 1/2", "SEEDLINGS fed=5 trays=1 discarded=2 collected=2", "OK"]
+  })
+}
+
 test "each connection has a robot of its own" with scenarios {
   with_server(() => {
     lot = "LOT P27 pine 300 2 4"

@@ -9,6 +9,7 @@ pub type Command =
   | step
   | run
   | collect
+  | status
   | quit
 
 pub fn parse(line: [u8]) -> Command {
@@ -27,6 +28,7 @@ pub fn parse(line: [u8]) -> Command {
     ["STEP"] => :step
     ["RUN"] => :run
     ["COLLECT"] => :collect
+    ["STATUS"] => :status
     ["QUIT"] => :quit
     [word, ..] if is_command(word) => fail Refusal.bad_arguments
     else => fail Refusal.unknown_command
@@ -34,7 +36,7 @@ pub fn parse(line: [u8]) -> Command {
 }
 
 fn is_command(word: Str) -> Bool {
-  word is "LOT" | "TRAY" | "MAP" | "STEP" | "RUN" | "COLLECT" | "QUIT"
+  word is "LOT" | "TRAY" | "MAP" | "STEP" | "RUN" | "COLLECT" | "STATUS" | "QUIT"
 }
 
 fn parse_rows(words: [Str]) -> List<List<Reading?>> {

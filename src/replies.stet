@@ -32,6 +32,16 @@ pub fn tray_map(tray: Tray) -> Text {
   lines
 }
 
+pub fn status(machine: Machine) -> Text {
+  var lines = ""
+  for tray in machine.trays { lines.add(tray_line(tray)) }
+
+  totals = machine.totals()
+  lines.add("SEEDLINGS fed={totals.fed} trays={totals.in_trays}")
+  lines.add(" discarded={totals.discarded} collected={totals.collected}\n")
+  lines
+}
+
 fn tray_line(tray: Tray) -> Text {
   stage = stage_word(tray.stage)
   "TRAY {tray.number} {tray.lot.name} {stage} {tray.seedling_count}/{tray.cells.size}\n"

@@ -53,6 +53,7 @@ fn respond(edit connection: listener.Connection, edit robot: Robot, command: Com
     } else {
       "OK none\n"
     }
+    :status => "{replies.status(robot.machine)}OK\n"
     :quit => "OK\n"
   }
 

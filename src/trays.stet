@@ -61,6 +61,11 @@ pub fn Tray.new(number: Int, lot: Lot, readings: [Reading?]) -> Tray {
   Tray { number, lot, stage: :ungraded, cells, seedling_count }
 }
 
+// How many times a seedling appears here, in a cell or among the discards.
+pub spec fn Tray.copies_of(self, seedling: Seedling) -> Int {
+  @cells.count(cell => cell == seedling) + @discards.count(discard => discard == seedling)
+}
+
 pub fn Tray.gap_count(self) -> Int { @cells.size - @seedling_count }
 
 pub fn Tray.is_on_bench(self) -> Bool { @stage is :waiting }
@@ -73,6 +78,8 @@ pub fn Tray.is_done(self) -> Bool {
 // Blows out each seedling that fails the grade.
 pub fn Tray.grade(edit self) {
   proved require @stage is :ungraded
+  claim every seedling: Seedling { @copies_of(seedling) == old @copies_of(seedling) }
+  claim @seedling_count + @discards.size == old @seedling_count + old @discards.size
 
   for at in 0..@cells.size {
     if @cells[at] is some(seedling) and @lot.defect_of(seedling.reading) is not none {
