@@ -1,0 +1,38 @@
+// The bar that links the grippers. It lies along one row of a tray, and may overhang either end.
+import ./lots { Lot }
+
+pub const max_grippers = 16
+
+// Neighboring grippers are `spacing` columns apart. The bar is no longer than the widest tray.
+pub data Bar { grippers: Int, spacing: Int }
+  where 1 <= grippers <= max_grippers
+    and 1 <= spacing < lots.max_side
+    and (grippers - 1) * spacing < lots.max_side
+
+// Where the first gripper is. Its column is negative if it overhangs the start of the row.
+pub data Position { row: Int, column: Int }
+  where 0 <= row < lots.max_side and -lots.max_side < column < lots.max_side
+
+// Returns none if the gripper isn't over the tray.
+pub fn Bar.cell_under(self, gripper: Int, position: Position, lot: Lot) -> Int? {
+  require 0 <= gripper < @grippers
+  claim if result is some(cell) { 0 <= cell < lot.cell_count() }
+
+  column = position.column + gripper * @spacing
+  if position.row >= lot.rows or column < 0 or column >= lot.columns { return none }
+  position.row * lot.columns + column
+}
+
+// Every position in which some part of the bar is over a tray of this lot.
+pub fn Bar.positions(self, lot: Lot) -> List<Position> {
+  overhang = (@grippers - 1) * @spacing
+  var positions = List<Position>()
+  for row in 0..lot.rows {
+    for column in -overhang..lot.columns { positions.push(Position { row, column }) }
+  }
+
+  positions
+}
+
+// The bar goes down once over a donor, and these grippers close.
+pub data Pick { position: Position, grippers: List<Int> }
