@@ -1,14 +1,23 @@
 // The simulated hardware, which holds every seedling from when it's fed in until it's collected.
+import ./bar { Bar, Pick, Position }
 import ./lots { Lot, Reading, Seedling }
 import ./trays { Tray }
 
-pub type Job = grade | release
+pub type Job = grade | make_donor | pick(Pick) | plant(Position) | release
 
 // A job, and the position in `Machine.trays` of the tray that it's done to.
 pub data Action { slot: Int, job: Job }
 
+// A seedling passed between this gripper and this cell.
+pub data Transfer { gripper: Int, cell: Int }
+
+pub data Event { action: Action, transfers: List<Transfer> = [] }
+
 pub type Machine {
-  pub readonly trays: List<Tray> = [],  // In the order that they were fed in.
+  pub readonly bar: Bar,
+  pub readonly grippers: List<Seedling?>,
+  pub readonly picked_lot: Lot? = none,  // The lot that the latest pick was from.
+  pub readonly trays: List<Tray> = [],   // In the order that they were fed in.
   pub readonly trays_fed: Int = 0,
   seedlings_fed: Int = 0,
   seedlings_collected: Int = 0,
@@ -18,14 +27,25 @@ pub type Machine {
   fed: ProofOnly<List<Tray>> = proof_only([]),
   collected: ProofOnly<List<Tray>> = proof_only([]),
 }
+  claim @grippers.size == @bar.grippers
+
+  // The grippers only hold good seedlings, all of one lot.
+  claim every held in @grippers {
+    if held is some(seedling) { @picked_lot is some(lot) and lot.accepts(seedling) }
+  }
+
   // No seedling is lost, duplicated or altered.
   claim every seedling: Seedling {
-    copies_in(@fed, seedling) == copies_in(@trays, seedling) + copies_in(@collected, seedling)
+    copies_in(@fed, seedling)
+      == copies_in(@trays, seedling)
+        + @grippers.count(held => held == seedling)
+        + copies_in(@collected, seedling)
   }
 
   claim @seedlings_fed
     == @trays.sum(tray => tray.seedling_count)
       + @trays.sum(tray => tray.discards.size)
+      + @grippers.count(held => held is not none)
       + @seedlings_collected
       + @discards_collected
 
@@ -33,7 +53,17 @@ spec fn copies_in(trays: [Tray], seedling: Seedling) -> Int {
   trays.sum(tray => tray.copies_of(seedling))
 }
 
-pub fn Machine.new() -> Machine { Machine {} }
+pub fn Machine.new(bar: Bar) -> Machine {
+  Machine { bar, grippers: List.filled(bar.grippers, none) }
+}
+
+pub fn Machine.is_loaded(self) -> Bool { @grippers.any(held => held is not none) }
+
+pub fn Machine.loaded_grippers(self) -> List<Int> {
+  List
+    .filled_by(@grippers.size, gripper => gripper)
+    .filter(gripper => @grippers[gripper] is not none)
+}
 
 // Returns the new tray's number.
 pub fn Machine.feed(edit self, lot: Lot, readings: [Reading?]) -> Int {
@@ -61,14 +91,15 @@ pub fn Machine.collect(edit self) -> Tray? {
 }
 
 // Where all the seedlings are that have ever been fed in.
-pub data Totals { fed: Int, in_trays: Int, discarded: Int, collected: Int }
+pub data Totals { fed: Int, in_trays: Int, in_grippers: Int, discarded: Int, collected: Int }
 
 pub fn Machine.totals(self) -> Totals {
-  claim result.fed == result.in_trays + result.discarded + result.collected
+  claim result.fed == result.in_trays + result.in_grippers + result.discarded + result.collected
 
   Totals {
     fed: @seedlings_fed,
     in_trays: @trays.sum(tray => tray.seedling_count),
+    in_grippers: @grippers.count(held => held is not none),
     discarded: @discards_collected + @trays.sum(tray => tray.discards.size),
     collected: @seedlings_collected,
   }
@@ -78,16 +109,82 @@ pub spec fn Machine.allows(self, action: Action) -> Bool {
   tray = @trays.get(action.slot) else return false
   match action.job {
     :grade => tray.stage is :ungraded
+    :make_donor => tray.stage is :waiting
+    :pick(_) => tray.stage is :donor and not @is_loaded()
+    :plant(_) => tray.stage is :waiting and @picked_lot == tray.lot
     :release => tray.is_on_bench()
   }
 }
 
-pub fn Machine.perform(edit self, action: Action) {
+pub fn Machine.perform(edit self, action: Action) -> Event {
   proved require @allows(action)
 
-  edit tray = @trays[action.slot]
+  slot = action.slot
+  var event = Event { action }
   match action.job {
-    :grade => tray.grade()
-    :release => tray.release()
+    :grade => @trays[slot].grade()
+    :make_donor => @trays[slot].make_donor()
+    :pick(pick) => event.transfers = @pick(slot, pick)
+    :plant(position) => event.transfers = @plant(slot, position)
+    :release => @trays[slot].release()
   }
+
+  event
+}
+
+fn Machine.pick(edit self, slot: Int, pick: Pick) -> List<Transfer> {
+  proved require @allows(Action { slot, job: :pick(pick) })
+
+  lot = @trays[slot].lot
+  @picked_lot = lot
+  var transfers = List<Transfer>()
+  for gripper in 0..@bar.grippers {
+    invariant every later in gripper..@grippers.size { @grippers[later] is none }
+
+    if pick.grippers.has(gripper) {
+      cell = @bar.cell_under(gripper, pick.position, lot) else panic("a pick is over the tray")
+      @close_gripper(gripper, slot, cell)
+      transfers.push(Transfer { gripper, cell })
+    }
+  }
+
+  transfers
+}
+
+// Each loaded gripper that's over a gap opens, and the others keep hold.
+fn Machine.plant(edit self, slot: Int, position: Position) -> List<Transfer> {
+  proved require @allows(Action { slot, job: :plant(position) })
+
+  lot = @trays[slot].lot
+  var transfers = List<Transfer>()
+  for gripper in 0..@bar.grippers {
+    cell = @bar.cell_under(gripper, position, lot) else continue
+    if @grippers[gripper] is not none and @trays[slot].cells[cell] is none {
+      @open_gripper(gripper, slot, cell)
+      transfers.push(Transfer { gripper, cell })
+    }
+  }
+
+  transfers
+}
+
+fn Machine.close_gripper(edit self, gripper: Int, slot: Int, cell: Int) {
+  proved require 0 <= gripper < @grippers.size and @grippers[gripper] is none
+  proved require @trays.get(slot) is some(tray)
+    and tray.stage is :donor
+    and @picked_lot == tray.lot
+    and 0 <= cell < tray.cells.size
+
+  @grippers[gripper] = @trays[slot].lift(cell) else panic("a gripper only closes on a seedling")
+}
+
+fn Machine.open_gripper(edit self, gripper: Int, slot: Int, cell: Int) {
+  proved require @trays.get(slot) is some(tray)
+    and tray.stage is :waiting
+    and @picked_lot == tray.lot
+    and 0 <= cell < tray.cells.size
+    and tray.cells[cell] is none
+
+  seedling = @grippers[gripper].take() else panic("only a loaded gripper opens")
+  @trays[slot].plant(cell, seedling)
 }

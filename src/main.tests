@@ -114,8 +114,44 @@ test "the status accounts for seedlings after their tray has left" with scenario
     }
 
     _ = send("RUN\nCOLLECT\nCOLLECT")
-    expect send("STATUS")
-      == ["TRAY 3 P27 waiting 1/2", "SEEDLINGS fed=5 trays=1 discarded=2 collected=2", "OK"]
+    expect send("STATUS") == [
+      "TRAY 3 P27 waiting 1/2",
+      "SEEDLINGS fed=5 trays=1 grippers=0 discarded=2 collected=2",
+      "OK",
+    ]
+  })
+}
+
+test "one trip fills three gaps, and the map says where each seedling came from" with scenarios {
+  with_server(() => {
+    _ = send("LOT P27 pine 300 2 4")
+    _ = send("TRAY P27 pine:410 pine:80 pine:430 . / pine:450 pine:460 birch:900 pine:480")
+    _ = send("TRAY P27 pine:510 . . pine:20 / pine:550 pine:560 pine:570 .")
+    expect send("STEP\nSTEP\nSTEP\nSTEP").filter(line => line != "OK") == [
+      "GRADE 1 kept=5 discarded=2",
+      "GRADE 2 kept=4 discarded=1",
+      "DONOR 2",
+      "PICK 2 g2=r2c1 g3=r2c2 g4=r2c3",
+    ]
+    expect send("STATUS") == [
+      "TRAY 1 P27 waiting 5/8",
+      "TRAY 2 P27 donor 1/8",
+      "GRIPPER 2 pine:550@t2r2c1",
+      "GRIPPER 3 pine:560@t2r2c2",
+      "GRIPPER 4 pine:570@t2r2c3",
+      "SEEDLINGS fed=12 trays=6 grippers=3 discarded=3 collected=0",
+      "OK",
+    ]
+    expect send("RUN")
+      == ["PLANT 1 g2=r1c2 g4=r1c4", "PLANT 1 g3=r2c3", "RELEASE 1 complete", "OK idle"]
+    expect send("COLLECT") == [
+      "TRAY 1 P27 complete 8/8",
+      "ROW 1 pine:410 pine:550@t2r2c1 pine:430 pine:570@t2r2c3",
+      "ROW 2 pine:450 pine:460 pine:560@t2r2c2 pine:480",
+      "DISCARD r1c2 pine:80 weak",
+      "DISCARD r2c3 birch:900 wrong_species",
+      "OK",
+    ]
   })
 }
 

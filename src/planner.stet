@@ -87,7 +87,7 @@ pub fn choose_pick(bar: Bar, donor: Tray, target: Tray) -> Pick {
   var candidates = List<(Position, Trip)>(), rehearsed = Set<Columns>()
   for at, load in loads {
     if load.count_ones() >= most_filled and rehearsed.add(load) {
-      candidates.push((positions[at], rehearse(positions, load, gaps)))
+      candidates.push((positions[at], rehearse(positions, load, copy gaps)))
     }
   }
 

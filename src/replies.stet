@@ -1,23 +1,30 @@
 // Writes the lines of data that go in replies. On the wire, everything is numbered from 1.
-import ./lots { Lot, Seedling }
-import ./machine { Action, Machine }
+import ./lots { Lot, Place, Seedling }
+import ./machine { Event, Machine, Transfer }
 import ./trays { Stage, Tray }
 
-// Describes the action that the machine has just performed.
-pub fn action_line(machine: Machine, action: Action) -> Text {
-  tray = machine.trays[action.slot]
-  match action.job {
+// Describes what the machine has just done.
+pub fn event_line(machine: Machine, event: Event) -> Text {
+  tray = machine.trays[event.action.slot]
+  match event.action.job {
     :grade => "GRADE {tray.number} kept={tray.seedling_count} discarded={tray.discards.size}\n"
+    :make_donor => "DONOR {tray.number}\n"
+    :pick(_) => "PICK {tray.number} {transfer_words(tray.lot, event.transfers)}\n"
+    :plant(_) => "PLANT {tray.number} {transfer_words(tray.lot, event.transfers)}\n"
     :release => "RELEASE {tray.number} {stage_word(tray.stage)}\n"
   }
 }
 
+fn transfer_words(lot: Lot, transfers: [Transfer]) -> Text {
+  transfers.map(transfer => "g{transfer.gripper + 1}={cell_word(lot, transfer.cell)}").join(" ")
+}
+
 pub fn tray_map(tray: Tray) -> Text {
   var lines = tray_line(tray)
-  for row, cells in tray.cells.chunks(tray.lot.columns).list() {
+  for row in 0..tray.lot.rows {
     lines.add("ROW {row + 1}")
-    for cell in cells {
-      lines.add(if cell is some(seedling) { " {seedling_word(seedling)}" } else { " ." })
+    for column in 0..tray.lot.columns {
+      lines.add(" {contents_word(tray, row * tray.lot.columns + column)}")
     }
 
     lines.add("\n")
@@ -36,8 +43,14 @@ pub fn status(machine: Machine) -> Text {
   var lines = ""
   for tray in machine.trays { lines.add(tray_line(tray)) }
 
+  for gripper, held in machine.grippers {
+    seedling = held else continue
+    lot = machine.picked_lot else panic("a load comes from a pick")
+    lines.add("GRIPPER {gripper + 1} {moved_seedling_word(lot, seedling)}\n")
+  }
+
   totals = machine.totals()
-  lines.add("SEEDLINGS fed={totals.fed} trays={totals.in_trays}")
+  lines.add("SEEDLINGS fed={totals.fed} trays={totals.in_trays} grippers={totals.in_grippers}")
   lines.add(" discarded={totals.discarded} collected={totals.collected}\n")
   lines
 }
@@ -51,11 +64,22 @@ fn stage_word(stage: Stage) -> Str {
   match stage {
     :ungraded => "ungraded"
     :waiting => "waiting"
+    :donor => "donor"
     :released(outcome) => outcome.name
   }
 }
 
 fn cell_word(lot: Lot, cell: Int) -> Text { "r{cell / lot.columns + 1}c{cell % lot.columns + 1}" }
+
+fn contents_word(tray: Tray, cell: Int) -> Text {
+  seedling = tray.cells[cell] else return "."
+  if seedling.origin == Place { tray: tray.number, cell } { return seedling_word(seedling) }
+  moved_seedling_word(tray.lot, seedling)
+}
+
+fn moved_seedling_word(lot: Lot, seedling: Seedling) -> Text {
+  "{seedling_word(seedling)}@t{seedling.origin.tray}{cell_word(lot, seedling.origin.cell)}"
+}
 
 fn seedling_word(seedling: Seedling) -> Text {
   "{seedling.reading.species}:{seedling.reading.leaf_area}"

@@ -1,14 +1,19 @@
 // One client's robot, and the commands that change it. A refused command changes nothing.
+import ./bar { Bar }
 import ./lots { Lot, Name, Reading }
-import ./machine { Action, Machine }
+import ./machine { Event, Machine }
 import ./refusal { Refusal }
-import ./schedule
+import ./schedule { Policy }
 import ./trays { Tray }
 
 const max_lots = 1_000
 const max_trays = 100  // In the machine at one time.
 
-pub type Robot { pub readonly machine: Machine = Machine(), lots: Map<Name, Lot> = Map() }
+pub type Robot {
+  pub readonly machine: Machine = Machine(Bar { grippers: 4, spacing: 1 }),
+  policy: Policy = Policy {},
+  lots: Map<Name, Lot> = Map(),
+}
 
 pub fn Robot.new() -> Robot { Robot {} }
 
@@ -30,11 +35,10 @@ pub fn Robot.feed(edit self, lot_name: Name, rows: [List<Reading?>]) -> Int {
   @machine.feed(lot, rows.flat_map(row => row))
 }
 
-// Does the next thing that there is to do, and returns it.
-pub fn Robot.step(edit self) -> Action? {
-  action = try schedule.next_action(@machine)
+// Does the next thing that there is to do, or returns none if the robot is idle.
+pub fn Robot.step(edit self) -> Event? {
+  action = try schedule.next_action(@machine, @policy)
   @machine.perform(action)
-  action
 }
 
 pub fn Robot.collect(edit self) -> Tray? { @machine.collect() }

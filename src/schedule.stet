@@ -1,15 +1,91 @@
 // Decides what the machine does next. The choice depends only on how things stand now, so a client
 // can feed or collect trays between any two actions.
+import ./lots { Lot }
 import ./machine { Action, Machine }
+import ./planner
+import ./trays { Tray }
+
+pub type Percent = Int where 0 <= it <= 100
+
+pub data Policy {
+  sparse_percent: Percent = 50,  // A tray is sparse if it's no fuller than this.
+}
+
+fn Policy.is_sparse(self, tray: Tray) -> Bool {
+  tray.seedling_count * 100 <= @sparse_percent * tray.cells.size
+}
 
 // Returns none if there's nothing to do.
-pub fn next_action(machine: Machine) -> Action? {
+pub fn next_action(machine: Machine, policy: Policy) -> Action? {
   claim if result is some(action) { machine.allows(action) }
 
+  // The robot never rests with a seedling in its grippers.
+  claim if machine.is_loaded() { result is some(action) and action.job is :plant(_) }
+
+  if machine.is_loaded() { return next_stop(machine) }
   if machine.trays.find_where(tray => tray.is_done()) is some(slot) {
     return Action { slot, job: :release }
   }
 
-  slot = try machine.trays.find_where(tray => tray.stage is :ungraded)
-  Action { slot, job: :grade }
+  // Grading comes before any choice of a donor, so that there's the most to choose from.
+  if machine.trays.find_where(tray => tray.stage is :ungraded) is some(slot) {
+    return Action { slot, job: :grade }
+  }
+
+  for tray in machine.trays {
+    if tray.is_on_bench() and next_for_lot(machine, policy, tray.lot) is some(action) {
+      return action
+    }
+  }
+
+  none
+}
+
+fn next_stop(machine: Machine) -> Action {
+  claim machine.allows(result) and result.job is :plant(_)
+
+  lot = machine.picked_lot else panic("a load comes from a pick")
+  slot = waiting_slots(machine, lot).first() else panic("a pick takes no more than can be planted")
+  position = planner.choose_stop(machine.bar, machine.loaded_grippers(), machine.trays[slot])
+  Action { slot, job: :plant(position) }
+}
+
+// The fullest tray is filled first, and the sparsest gives.
+fn next_for_lot(machine: Machine, policy: Policy, lot: Lot) -> Action? {
+  proved require not machine.is_loaded()
+  claim if result is some(action) { machine.allows(action) }
+
+  waiting = waiting_slots(machine, lot)
+  target = machine.trays[try waiting.first()]
+
+  // A sparse tray isn't worth filling. It waits for its turn as the donor.
+  if policy.is_sparse(target) { return none }
+
+  if machine.trays.find_where(tray => tray.stage is :donor and tray.lot == lot) is some(slot) {
+    return Action {
+      slot,
+      job: :pick(planner.choose_pick(machine.bar, machine.trays[slot], target)),
+    }
+  }
+
+  sparsest = try waiting[1..].min_by(slot => machine.trays[slot].seedling_count)
+  if policy.is_sparse(machine.trays[sparsest]) {
+    Action { slot: sparsest, job: :make_donor }
+  } else {
+    none
+  }
+}
+
+// The lot's waiting trays, fullest first, and in a tie oldest first.
+fn waiting_slots(machine: Machine, lot: Lot) -> List<Int> {
+  claim every slot in result {
+    machine.trays.get(slot) is some(tray) and tray.stage is :waiting and tray.lot == lot
+  }
+
+  var slots = List<Int>()
+  for slot, tray in machine.trays {
+    if tray.stage is :waiting and tray.lot == lot { slots.push(slot) }
+  }
+
+  slots.sorted_by(slot => machine.trays[slot].gap_count())
 }

@@ -62,8 +62,8 @@ fn respond(edit connection: listener.Connection, edit robot: Robot, command: Com
 
 // Has the robot do one thing, and reports it. Returns false if there was nothing to do.
 fn step(edit connection: listener.Connection, edit robot: Robot) -> Bool {
-  action = robot.step() else return false
-  connection.send(replies.action_line(robot.machine, action))
+  event = robot.step() else return false
+  connection.send(replies.event_line(robot.machine, event))
 
   // Connections share one core, so a long run has to give the others their turns.
   if not tasks.yield_now() { fail listener.EndReason.aborted }

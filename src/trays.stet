@@ -4,6 +4,7 @@ import ./lots { Lot, Place, Reading, Seedling }
 pub type Stage =
   | ungraded           // It's as it was fed in.
   | waiting            // It has been graded, and its gaps may be filled.
+  | donor              // Its seedlings fill the gaps in other trays.
   | released(Outcome)  // It's ready to be collected.
 
 pub type Outcome = complete | partial | empty
@@ -68,7 +69,7 @@ pub spec fn Tray.copies_of(self, seedling: Seedling) -> Int {
 
 pub fn Tray.gap_count(self) -> Int { @cells.size - @seedling_count }
 
-pub fn Tray.is_on_bench(self) -> Bool { @stage is :waiting }
+pub fn Tray.is_on_bench(self) -> Bool { @stage is :waiting | :donor }
 
 // Whether it's on the bench with no gaps left to fill, or no seedlings left to give.
 pub fn Tray.is_done(self) -> Bool {
@@ -90,6 +91,30 @@ pub fn Tray.grade(edit self) {
   }
 
   @stage = :waiting
+}
+
+pub fn Tray.make_donor(edit self) {
+  proved require @stage is :waiting
+
+  @stage = :donor
+}
+
+// Takes out the cell's seedling, if it has one.
+pub fn Tray.lift(edit self, cell: Int) -> Seedling? {
+  proved require @stage is :donor and 0 <= cell < @cells.size
+
+  seedling = try @cells[cell].take()
+  @seedling_count -= 1
+  seedling
+}
+
+// This is the only way into a cell, and every caller has to prove that the cell is empty.
+pub fn Tray.plant(edit self, cell: Int, take seedling: Seedling) {
+  proved require 0 <= cell < @cells.size and @cells[cell] is none
+  proved require @stage is :waiting and @lot.accepts(seedling)
+
+  @cells[cell] = seedling
+  @seedling_count += 1
 }
 
 pub fn Tray.release(edit self) {
