@@ -3,7 +3,17 @@ import ./bar { Bar, Pick, Position }
 import ./lots { Lot, Reading, Seedling }
 import ./trays { Tray }
 
-pub type Job = grade | make_donor | pick(Pick) | plant(Position) | release
+pub type Job =
+  | grade
+  | make_donor(DonorReason)
+  | requeue  // The donor goes back among the waiting trays.
+  | pick(Pick)
+  | plant(Position)
+  | release
+
+pub type DonorReason =
+  | sparse
+  | crowded  // Too many of the lot's trays are waiting for a sparse one.
 
 // A job, and the position in `Machine.trays` of the tray that it's done to.
 pub data Action { slot: Int, job: Job }
@@ -109,7 +119,8 @@ pub spec fn Machine.allows(self, action: Action) -> Bool {
   tray = @trays.get(action.slot) else return false
   match action.job {
     :grade => tray.stage is :ungraded
-    :make_donor => tray.stage is :waiting
+    :make_donor(_) => tray.stage is :waiting
+    :requeue => tray.stage is :donor
     :pick(_) => tray.stage is :donor and not @is_loaded()
     :plant(_) => tray.stage is :waiting and @picked_lot == tray.lot
     :release => tray.is_on_bench()
@@ -123,7 +134,8 @@ pub fn Machine.perform(edit self, action: Action) -> Event {
   var event = Event { action }
   match action.job {
     :grade => @trays[slot].grade()
-    :make_donor => @trays[slot].make_donor()
+    :make_donor(_) => @trays[slot].make_donor()
+    :requeue => @trays[slot].requeue()
     :pick(pick) => event.transfers = @pick(slot, pick)
     :plant(position) => event.transfers = @plant(slot, position)
     :release => @trays[slot].release()

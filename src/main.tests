@@ -130,7 +130,7 @@ test "one trip fills three gaps, and the map says where each seedling came from"
     expect send("STEP\nSTEP\nSTEP\nSTEP").filter(line => line != "OK") == [
       "GRADE 1 kept=5 discarded=2",
       "GRADE 2 kept=4 discarded=1",
-      "DONOR 2",
+      "DONOR 2 sparse",
       "PICK 2 g2=r2c1 g3=r2c2 g4=r2c3",
     ]
     expect send("STATUS") == [

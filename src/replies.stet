@@ -8,7 +8,8 @@ pub fn event_line(machine: Machine, event: Event) -> Text {
   tray = machine.trays[event.action.slot]
   match event.action.job {
     :grade => "GRADE {tray.number} kept={tray.seedling_count} discarded={tray.discards.size}\n"
-    :make_donor => "DONOR {tray.number}\n"
+    :make_donor(reason) => "DONOR {tray.number} {reason.name}\n"
+    :requeue => "REQUEUE {tray.number}\n"
     :pick(_) => "PICK {tray.number} {transfer_words(tray.lot, event.transfers)}\n"
     :plant(_) => "PLANT {tray.number} {transfer_words(tray.lot, event.transfers)}\n"
     :release => "RELEASE {tray.number} {stage_word(tray.stage)}\n"

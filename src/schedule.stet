@@ -1,9 +1,12 @@
 // Decides what the machine does next. The choice depends only on how things stand now, so a client
 // can feed or collect trays between any two actions.
 import ./lots { Lot }
-import ./machine { Action, Machine }
+import ./machine { Action, DonorReason, Machine }
 import ./planner
 import ./trays { Tray }
+
+// With this many trays on the bench, a lot stops waiting for better ones to arrive.
+const crowded_at = 4
 
 pub type Percent = Int where 0 <= it <= 100
 
@@ -57,23 +60,35 @@ fn next_for_lot(machine: Machine, policy: Policy, lot: Lot) -> Action? {
 
   waiting = waiting_slots(machine, lot)
   target = machine.trays[try waiting.first()]
+  donor_slot = machine.trays.find_where(tray => tray.stage is :donor and tray.lot == lot)
 
-  // A sparse tray isn't worth filling. It waits for its turn as the donor.
-  if policy.is_sparse(target) { return none }
+  // It takes fewer moves to fill the fuller of two trays.
+  if donor_slot is some(slot) and machine.trays[slot].seedling_count > target.seedling_count {
+    return Action { slot, job: :requeue }
+  }
 
-  if machine.trays.find_where(tray => tray.stage is :donor and tray.lot == lot) is some(slot) {
-    return Action {
-      slot,
-      job: :pick(planner.choose_pick(machine.bar, machine.trays[slot], target)),
-    }
+  // A sparse tray is only filled if the lot can't wait. Otherwise it's kept to be a donor.
+  urgency = reason_not_to_wait(machine, lot)
+  if policy.is_sparse(target) and urgency is none { return none }
+
+  if donor_slot is some(slot) {
+    pick = planner.choose_pick(machine.bar, machine.trays[slot], target)
+    return Action { slot, job: :pick(pick) }
   }
 
   sparsest = try waiting[1..].min_by(slot => machine.trays[slot].seedling_count)
-  if policy.is_sparse(machine.trays[sparsest]) {
-    Action { slot: sparsest, job: :make_donor }
+  reason: DonorReason = if policy.is_sparse(machine.trays[sparsest]) {
+    :sparse
   } else {
-    none
+    try urgency
   }
+
+  Action { slot: sparsest, job: :make_donor(reason) }
+}
+
+fn reason_not_to_wait(machine: Machine, lot: Lot) -> DonorReason? {
+  on_bench = machine.trays.count(tray => tray.is_on_bench() and tray.lot == lot)
+  if on_bench >= crowded_at { :crowded } else { none }
 }
 
 // The lot's waiting trays, fullest first, and in a tie oldest first.

@@ -99,6 +99,12 @@ pub fn Tray.make_donor(edit self) {
   @stage = :donor
 }
 
+pub fn Tray.requeue(edit self) {
+  proved require @stage is :donor
+
+  @stage = :waiting
+}
+
 // Takes out the cell's seedling, if it has one.
 pub fn Tray.lift(edit self, cell: Int) -> Seedling? {
   proved require @stage is :donor and 0 <= cell < @cells.size
