@@ -13,7 +13,8 @@ pub type Job =
 
 pub type DonorReason =
   | sparse
-  | crowded  // Too many of the lot's trays are waiting for a sparse one.
+  | crowded    // Too many of the lot's trays are waiting for a sparse one.
+  | finishing  // No more trays of the lot are coming.
 
 // A job, and the position in `Machine.trays` of the tray that it's done to.
 pub data Action { slot: Int, job: Job }

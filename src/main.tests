@@ -155,6 +155,17 @@ test "one trip fills three gaps, and the map says where each seedling came from"
   })
 }
 
+test "a finished lot gives up its last tray, and takes no more" with scenarios {
+  with_server(() => {
+    expect refusal_of("FINISH P27") == "no_such_lot"
+    _ = send("LOT P27 pine 300 1 2\nTRAY P27 pine:420 .\nRUN")
+    expect send("FINISH P27\nFINISH P27") == ["OK", "OK"]
+    expect refusal_of("TRAY P27 . pine:420") == "lot_finished"
+    expect send("RUN") == ["RELEASE 1 partial", "OK idle"]
+    expect send("COLLECT") == ["TRAY 1 P27 partial 1/2", "ROW 1 pine:420 .", "OK"]
+  })
+}
+
 test "each connection has a robot of its own" with scenarios {
   with_server(() => {
     lot = "LOT P27 pine 300 2 4"

@@ -5,6 +5,7 @@ import ./refusal { Refusal }
 pub type Command =
   | declare_lot(Lot)
   | feed(lot: Name, rows: List<List<Reading?>>)
+  | finish_lot(Name)
   | map(tray: Int)
   | step
   | run
@@ -24,6 +25,7 @@ pub fn parse(line: [u8]) -> Command {
       columns: parse_side(columns),
     })
     ["TRAY", lot, _, ..] => :feed(parse_name(lot), parse_rows(words[2..]))
+    ["FINISH", lot] => :finish_lot(parse_name(lot))
     ["MAP", tray] => :map(parse_number(tray))
     ["STEP"] => :step
     ["RUN"] => :run
@@ -36,7 +38,7 @@ pub fn parse(line: [u8]) -> Command {
 }
 
 fn is_command(word: Str) -> Bool {
-  word is "LOT" | "TRAY" | "MAP" | "STEP" | "RUN" | "COLLECT" | "STATUS" | "QUIT"
+  word is "LOT" | "TRAY" | "FINISH" | "MAP" | "STEP" | "RUN" | "COLLECT" | "STATUS" | "QUIT"
 }
 
 fn parse_rows(words: [Str]) -> List<List<Reading?>> {

@@ -7,6 +7,7 @@ pub table Refusal | explanation: Str {
   lot_exists      | "a lot already has that name"
   too_many_lots   | "the robot has no room for another lot"
   no_such_lot     | "no lot has that name"
+  lot_finished    | "the lot is finished, and takes no more trays"
   bad_cell        | "a cell is SPECIES:AREA, or a dot if it is empty"
   wrong_shape     | "the tray does not have its lot's rows and columns"
   too_many_trays  | "the robot has no room for another tray"

@@ -30,9 +30,17 @@ pub fn Robot.feed(edit self, lot_name: Name, rows: [List<Reading?>]) -> Int {
   claim if fails { identical(self, old self) }
 
   lot = @lots.get(lot_name) else fail Refusal.no_such_lot
+  if @policy.finished_lots.has(lot_name) { fail Refusal.lot_finished }
   if rows.size != lot.rows or rows.any(row => row.size != lot.columns) { fail Refusal.wrong_shape }
   if @machine.trays.size >= max_trays { fail Refusal.too_many_trays }
   @machine.feed(lot, rows.flat_map(row => row))
+}
+
+pub fn Robot.finish_lot(edit self, lot_name: Name) {
+  claim if fails { identical(self, old self) }
+
+  if not @lots.has(lot_name) { fail Refusal.no_such_lot }
+  @policy.finished_lots.add(lot_name)
 }
 
 // Does the next thing that there is to do, or returns none if the robot is idle.

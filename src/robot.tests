@@ -67,3 +67,31 @@ test "a donor is no use to another lot, even of the same species" {
   expect robot.decisions() == ["DONOR 1 sparse", "RELEASE 2 complete"]
   expect robot.tray(1).seedling_count == 1 and robot.tray(3).seedling_count == 3
 }
+
+test "finishing a lot fills all that it can, and leaves other lots waiting" {
+  var robot = Robot()
+  robot.feed_all(["###.", ".###", "#.##"])
+  robot.feed_all(["###.", ".###"], lot: "other")
+  robot.finish_lot("P27")
+  expect robot.decisions()
+    == ["DONOR 2 finishing", "RELEASE 1 complete", "RELEASE 3 complete", "RELEASE 2 partial"]
+}
+
+test "a tray that's one seedling short leaves as partial" {
+  var robot = Robot()
+  robot.feed_all(["##w.", "x.#."])
+  robot.finish_lot("P27")
+  expect robot.decisions() == ["DONOR 2 sparse", "RELEASE 2 empty", "RELEASE 1 partial"]
+}
+
+test "a seedling that's moved twice keeps its first origin" {
+  var robot = Robot()
+  robot.feed_all(["......#", "...####"])
+  expect robot.decisions() == ["DONOR 1 sparse", "RELEASE 1 empty"]
+  for _ in 0..5 { robot.feed_all(["######."]) }
+  expect robot.decisions().has("RELEASE 2 empty")
+
+  origins = robot.machine.trays[2..].filter_map(tray => tray.cells[6]?.origin)
+  expect origins.map(origin => (origin.tray, origin.cell)).sorted()
+    == [(1, 6), (2, 3), (2, 4), (2, 5), (2, 6)]
+}

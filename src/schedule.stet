@@ -1,6 +1,6 @@
 // Decides what the machine does next. The choice depends only on how things stand now, so a client
 // can feed or collect trays between any two actions.
-import ./lots { Lot }
+import ./lots { Lot, Name }
 import ./machine { Action, DonorReason, Machine }
 import ./planner
 import ./trays { Tray }
@@ -11,7 +11,8 @@ const crowded_at = 4
 pub type Percent = Int where 0 <= it <= 100
 
 pub data Policy {
-  sparse_percent: Percent = 50,  // A tray is sparse if it's no fuller than this.
+  sparse_percent: Percent = 50,      // A tray is sparse if it's no fuller than this.
+  finished_lots: Set<Name> = Set(),  // No more trays of these are coming.
 }
 
 fn Policy.is_sparse(self, tray: Tray) -> Bool {
@@ -25,6 +26,14 @@ pub fn next_action(machine: Machine, policy: Policy) -> Action? {
   // The robot never rests with a seedling in its grippers.
   claim if machine.is_loaded() { result is some(action) and action.job is :plant(_) }
 
+  // A partly filled tray stays until its lot is finished.
+  claim if result is some(action) and action.job is :release {
+    tray = machine.trays[action.slot]
+    tray.seedling_count == 0
+      or tray.seedling_count == tray.cells.size
+      or policy.finished_lots.has(tray.lot.name)
+  }
+
   if machine.is_loaded() { return next_stop(machine) }
   if machine.trays.find_where(tray => tray.is_done()) is some(slot) {
     return Action { slot, job: :release }
@@ -35,10 +44,13 @@ pub fn next_action(machine: Machine, policy: Policy) -> Action? {
     return Action { slot, job: :grade }
   }
 
-  for tray in machine.trays {
-    if tray.is_on_bench() and next_for_lot(machine, policy, tray.lot) is some(action) {
-      return action
+  for slot, tray in machine.trays {
+    if not tray.is_on_bench() { continue }
+    if policy.finished_lots.has(tray.lot.name) and bench_count(machine, tray.lot) == 1 {
+      return Action { slot, job: :release }
     }
+
+    if next_for_lot(machine, policy, tray.lot) is some(action) { return action }
   }
 
   none
@@ -68,7 +80,7 @@ fn next_for_lot(machine: Machine, policy: Policy, lot: Lot) -> Action? {
   }
 
   // A sparse tray is only filled if the lot can't wait. Otherwise it's kept to be a donor.
-  urgency = reason_not_to_wait(machine, lot)
+  urgency = reason_not_to_wait(machine, policy, lot)
   if policy.is_sparse(target) and urgency is none { return none }
 
   if donor_slot is some(slot) {
@@ -86,9 +98,13 @@ fn next_for_lot(machine: Machine, policy: Policy, lot: Lot) -> Action? {
   Action { slot: sparsest, job: :make_donor(reason) }
 }
 
-fn reason_not_to_wait(machine: Machine, lot: Lot) -> DonorReason? {
-  on_bench = machine.trays.count(tray => tray.is_on_bench() and tray.lot == lot)
-  if on_bench >= crowded_at { :crowded } else { none }
+fn reason_not_to_wait(machine: Machine, policy: Policy, lot: Lot) -> DonorReason? {
+  if policy.finished_lots.has(lot.name) { return :finishing }
+  if bench_count(machine, lot) >= crowded_at { :crowded } else { none }
+}
+
+fn bench_count(machine: Machine, lot: Lot) -> Int {
+  machine.trays.count(tray => tray.is_on_bench() and tray.lot == lot)
 }
 
 // The lot's waiting trays, fullest first, and in a tie oldest first.

@@ -42,6 +42,10 @@ fn respond(edit connection: listener.Connection, edit robot: Robot, command: Com
       "OK\n"
     }
     :feed(lot, rows) => "OK {robot.feed(lot, rows)}\n"
+    :finish_lot(lot) => {
+      robot.finish_lot(lot)
+      "OK\n"
+    }
     :map(tray) => "{replies.tray_map(robot.tray(tray))}OK\n"
     :step => if step(edit connection, edit robot) { "OK\n" } else { "OK idle\n" }
     :run => {
