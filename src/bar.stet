@@ -1,13 +1,16 @@
 // The bar that links the grippers. It lies along one row of a tray, and may overhang either end.
 import ./lots { Lot }
 
-pub const max_grippers = 16
+const max_grippers = 16
 
 // Neighboring grippers are `spacing` columns apart. The bar is no longer than the widest tray.
-pub data Bar { grippers: Int, spacing: Int }
-  where 1 <= grippers <= max_grippers
+pub data Bar { grippers: Int, spacing: Int } where can_build(grippers, spacing)
+
+pub fn can_build(grippers: Int, spacing: Int) -> Bool {
+  1 <= grippers <= max_grippers
     and 1 <= spacing < lots.max_side
     and (grippers - 1) * spacing < lots.max_side
+}
 
 // Where the first gripper is. Its column is negative if it overhangs the start of the row.
 pub data Position { row: Int, column: Int }

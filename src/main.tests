@@ -166,6 +166,22 @@ test "a finished lot gives up its last tray, and takes no more" with scenarios {
   })
 }
 
+test "the bar and the meaning of sparse can be set until the first tray" with scenarios {
+  with_server(() => {
+    expect send("LOT P27 pine 1 1 7\nSETUP 2 4 60") == ["OK", "OK"]
+    _ = send("TRAY P27 . pine:1 pine:1 pine:1 . pine:1 pine:1")
+    _ = send("TRAY P27 pine:1 pine:1 pine:1 . pine:1 . .")  // 57% full
+    expect refusal_of("SETUP 4 1 50") == "already_started"
+    expect send("RUN")[2..] == [
+      "DONOR 2 sparse",
+      "PICK 2 g1=r1c1 g2=r1c5",
+      "PLANT 1 g1=r1c1 g2=r1c5",
+      "RELEASE 1 complete",
+      "OK idle",
+    ]
+  })
+}
+
 test "each connection has a robot of its own" with scenarios {
   with_server(() => {
     lot = "LOT P27 pine 300 2 4"

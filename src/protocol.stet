@@ -1,8 +1,11 @@
 // Parses a line into a command. README.md lists the commands.
+import ./bar { Bar }
 import ./lots { LeafArea, Lot, Name, Reading, Side }
 import ./refusal { Refusal }
+import ./schedule { Percent }
 
 pub type Command =
+  | set_up(bar: Bar, sparse_percent: Percent)
   | declare_lot(Lot)
   | feed(lot: Name, rows: List<List<Reading?>>)
   | finish_lot(Name)
@@ -17,6 +20,8 @@ pub fn parse(line: [u8]) -> Command {
   text = line.utf8() else fail Refusal.unknown_command
   words = text.words().list()
   match words[..] {
+    ["SETUP", grippers, spacing, sparse_percent] =>
+      :set_up(parse_bar(grippers, spacing), parse_percent(sparse_percent))
     ["LOT", name, species, min_leaf_area, rows, columns] => :declare_lot(Lot {
       name: parse_name(name),
       species: parse_name(species),
@@ -38,7 +43,15 @@ pub fn parse(line: [u8]) -> Command {
 }
 
 fn is_command(word: Str) -> Bool {
-  word is "LOT" | "TRAY" | "FINISH" | "MAP" | "STEP" | "RUN" | "COLLECT" | "STATUS" | "QUIT"
+  word is "SETUP" | "LOT" | "TRAY" | "FINISH" | "MAP" | "STEP" | "RUN" | "COLLECT" | "STATUS"
+    | "QUIT"
+}
+
+fn parse_bar(grippers_word: Str, spacing_word: Str) -> Bar {
+  grippers = parse_number(grippers_word)
+  spacing = parse_number(spacing_word)
+  if not bar.can_build(grippers, spacing) { fail Refusal.bad_number }
+  Bar { grippers, spacing }
 }
 
 fn parse_rows(words: [Str]) -> List<List<Reading?>> {
@@ -59,4 +72,8 @@ fn parse_side(word: Str) -> Side { Side.of(parse_number(word)) else fail Refusal
 
 fn parse_leaf_area(word: Str) -> LeafArea {
   LeafArea.of(parse_number(word)) else fail Refusal.bad_number
+}
+
+fn parse_percent(word: Str) -> Percent {
+  Percent.of(parse_number(word)) else fail Refusal.bad_number
 }

@@ -24,6 +24,13 @@ test "a malformed tray is refused" {
   expect parse("TRAY P27 pine:{each("", "-1", "4:2", "420/pine:1")}") fails :bad_number
 }
 
+test "a setup has to be in range, with a bar no longer than the widest tray" {
+  expect parse("SETUP 16 2 100") == :set_up(Bar { grippers: 16, spacing: 2 }, 100)
+  expect parse("SETUP 2 31 0") == :set_up(Bar { grippers: 2, spacing: 31 }, 0)
+  numbers = each("0 1 50", "17 1 50", "4 0 50", "3 16 50", "4 9223372036854775807 50", "4 1 101")
+  expect parse("SETUP {numbers}") fails :bad_number
+}
+
 test "a line that isn't a command is refused" {
   expect parse(each("", "lot", "HELLO 1")) fails :unknown_command
   expect parse([0xff]) fails :unknown_command

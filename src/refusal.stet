@@ -4,6 +4,7 @@ pub table Refusal | explanation: Str {
   bad_arguments   | "the command has too many or too few arguments"
   bad_name        | "a name is 1 to 32 letters, digits, hyphens and underscores"
   bad_number      | "a number is malformed or out of range"
+  already_started | "the setup cannot change once a tray has been fed in"
   lot_exists      | "a lot already has that name"
   too_many_lots   | "the robot has no room for another lot"
   no_such_lot     | "no lot has that name"

@@ -3,7 +3,7 @@ import ./bar { Bar }
 import ./lots { Lot, Name, Reading }
 import ./machine { Event, Machine }
 import ./refusal { Refusal }
-import ./schedule { Policy }
+import ./schedule { Percent, Policy }
 import ./trays { Tray }
 
 const max_lots = 1_000
@@ -16,6 +16,15 @@ pub type Robot {
 }
 
 pub fn Robot.new() -> Robot { Robot {} }
+
+pub fn Robot.set_up(edit self, bar: Bar, sparse_percent: Percent) {
+  claim fails == (old @machine.trays_fed > 0)
+  claim if fails { identical(self, old self) }
+
+  if @machine.trays_fed > 0 { fail Refusal.already_started }
+  @machine = Machine(bar)
+  @policy.sparse_percent = sparse_percent
+}
 
 pub fn Robot.declare_lot(edit self, lot: Lot) {
   claim if fails { identical(self, old self) }

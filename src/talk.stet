@@ -37,6 +37,10 @@ pub fn handle_connection(edit connection: listener.Connection) {
 
 fn respond(edit connection: listener.Connection, edit robot: Robot, command: Command) {
   reply: Text = match command {
+    :set_up(bar, sparse_percent) => {
+      robot.set_up(bar, sparse_percent)
+      "OK\n"
+    }
     :declare_lot(lot) => {
       robot.declare_lot(lot)
       "OK\n"
