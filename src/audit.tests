@@ -1,0 +1,236 @@
+// Runs random shifts past an auditor, which sees only the text that a client would. It moves the
+// seedlings around its own books as the events say, and checks each rule in NOTES.md against them.
+import random
+import ./bar { Bar }
+import ./lots { Lot }
+import ./protocol
+import ./replies
+import ./robot { Robot }
+import ./schedule { Percent }
+
+// A seedling's label is how a map would show it if it had moved, as in "pine:300@t1r2c3".
+type AuditedTray {
+  lot: Lot,
+  labels: Map<Text, Text> = Map(),  // By cell, as in "r2c3".
+  discard_lines: List<Text> = [],
+  stage: Text = "ungraded",
+}
+
+type Auditor {
+  bar: Bar,
+  trays: Map<Int, AuditedTray> = Map(),
+  held: Map<Int, Text> = Map(),  // Labels, by gripper.
+  held_lot: Text = "",
+  fed: Int = 0,
+  discarded: Int = 0,
+  collected: Int = 0,
+  good_by_lot: Map<Text, Int> = Map(),
+  outcomes_by_lot: Map<Text, List<Text>> = Map(),
+}
+
+fn number_in(word: Str?) -> Int { word?.to_int() else panic("a number is missing") }
+
+fn Auditor.note_tray(edit self, number: Int, lot: Lot, description: Str) {
+  var tray = AuditedTray { lot }
+  for row, row_text in description.split('/').list() {
+    for column, word in row_text.words().list() {
+      cell = "r{row + 1}c{column + 1}"
+      if word != "." { tray.labels[cell] = "{word}@t{number}{cell}" }
+    }
+  }
+
+  expect not @trays.has(number)
+  @fed += tray.labels.size
+  @trays[number] = tray
+}
+
+fn Auditor.note_event(edit self, line: Str) {
+  words = line.words().list()
+  number = number_in(words[1])
+  expect @held.is_empty() == (words[0] != "PLANT")
+  match words[0] {
+    "GRADE" => @note_grading(number, line)
+    "DONOR" => expect replace(edit @trays[number].stage, "donor") == "waiting"
+    "REQUEUE" => expect replace(edit @trays[number].stage, "waiting") == "donor"
+    "PICK" => @note_pick(number, linked_transfers(@bar, words[2..]))
+    "PLANT" => @note_planting(number, linked_transfers(@bar, words[2..]))
+    "RELEASE" => @note_release(number, words[2])
+    else => panic("there's no such event")
+  }
+}
+
+fn Auditor.note_grading(edit self, number: Int, line: Str) {
+  edit tray = @trays[number]
+  expect replace(edit tray.stage, "waiting") == "ungraded"
+  for cell, label in copy tray.labels {
+    word = label.cut('@').0
+    (species, leaf_area) = word.cut(':')
+    if species == tray.lot.species and number_in(leaf_area) >= tray.lot.min_leaf_area { continue }
+    reason = if species == tray.lot.species { "weak" } else { "wrong_species" }
+    tray.discard_lines.push("DISCARD {cell} {word} {reason}\n")
+    tray.labels.swap_remove(cell)
+  }
+
+  expect line == "GRADE {number} kept={tray.labels.size} discarded={tray.discard_lines.size}\n"
+  @discarded += tray.discard_lines.size
+  @good_by_lot.get_or_insert(tray.lot.name, 0) += tray.labels.size
+}
+
+// Reads words such as "g2=r1c3", and checks that one position of the bar explains them all.
+fn linked_transfers(bar: Bar, words: [Str]) -> Map<Int, Text> {
+  var cells = Map<Int, Text>(), positions = Set<(Text, Int)>()
+  for word in words {
+    (name, some(cell)) = word.cut('=') else panic("a transfer has no cell")
+    gripper = number_in(name.strip_prefix("g"))
+    expect 1 <= gripper <= bar.grippers and not cells.has(gripper)
+    (row, column) = cell.cut('c')
+    positions.add((row, number_in(column) - gripper * bar.spacing))
+    cells[gripper] = cell
+  }
+
+  expect positions.size == 1
+  cells
+}
+
+fn Auditor.note_pick(edit self, number: Int, transfers: Map<Int, Text>) {
+  edit tray = @trays[number]
+  expect tray.stage == "donor"
+  @held_lot = tray.lot.name
+  for gripper, cell in transfers {
+    @held[gripper] = tray.labels.swap_remove(cell) else panic("an empty cell was picked")
+  }
+}
+
+fn Auditor.note_planting(edit self, number: Int, transfers: Map<Int, Text>) {
+  edit tray = @trays[number]
+  expect tray.stage == "waiting" and tray.lot.name == @held_lot
+  for gripper, cell in transfers {
+    expect not tray.labels.has(cell)
+    tray.labels[cell] = @held.swap_remove(gripper) else panic("an empty gripper opened")
+  }
+}
+
+fn Auditor.note_release(edit self, number: Int, outcome: Str) {
+  edit tray = @trays[number]
+  expect replace(edit tray.stage, outcome) is "waiting" | "donor"
+  expect (outcome == "complete") == (tray.labels.size == tray.lot.rows * tray.lot.columns)
+  expect (outcome == "empty") == tray.labels.is_empty()
+  @outcomes_by_lot.get_or_insert(tray.lot.name, []).push(outcome)
+}
+
+fn AuditedTray.heading(self, number: Int) -> Text {
+  "TRAY {number} {@lot.name} {@stage} {@labels.size}/{@lot.rows * @lot.columns}\n"
+}
+
+fn Auditor.note_collection(edit self, map: Str) {
+  number = number_in(map.words().get(1))
+  tray = @trays.swap_remove(number) else panic("an unknown tray was collected")
+  expect tray.stage is "complete" | "partial" | "empty"
+  @collected += tray.labels.size
+
+  var expected = tray.heading(number)
+  for row in 1..=tray.lot.rows {
+    expected.add("ROW {row}")
+    for column in 1..=tray.lot.columns {
+      label = tray.labels.get("r{row}c{column}") else "."
+      expected.add(" {label.trim_suffix("@t{number}r{row}c{column}")}")
+    }
+
+    expected.add("\n")
+  }
+
+  expect map == expected + tray.discard_lines.join("")
+}
+
+fn Auditor.status(self) -> Text {
+  var lines = ""
+  for number in @trays.keys().sorted() { lines.add(@trays[number].heading(number)) }
+  for gripper in @held.keys().sorted() { lines.add("GRIPPER {gripper} {@held[gripper]}\n") }
+
+  in_trays = @trays.values().sum(tray => tray.labels.size)
+  lines.add("SEEDLINGS fed={@fed} trays={in_trays} grippers={@held.size}")
+  lines + " discarded={@discarded} collected={@collected}\n"
+}
+
+// Leaf areas are close to the grade, and about one seedling in six fails it.
+fn random_tray(edit rng: random.Rng, lot: Lot) -> Text {
+  percent_sown = rng.below(130)
+  var description = ""
+  for cell in 0..lot.rows * lot.columns {
+    if cell > 0 and cell % lot.columns == 0 { description.add(" /") }
+    species: Text = if rng.below(20) == 0 { "birch" } else { lot.species }
+    leaf_area = lot.min_leaf_area - 1 + rng.below(8)
+    description.add(if rng.below(100) < percent_sown { " {species}:{leaf_area}" } else { " ." })
+  }
+
+  description
+}
+
+type Shift { robot: Robot, auditor: Auditor }
+
+fn Shift.feed(edit self, lot: Lot, description: Str) {
+  :feed(name, rows) = protocol.parse("TRAY {lot.name}{description}") else panic("it's a tray")
+  @auditor.note_tray(@robot.feed(name, rows), lot, description)
+}
+
+// Returns whether the robot became idle.
+fn Shift.run(edit self, max_steps: Int) -> Bool {
+  for _ in 0..max_steps {
+    event = @robot.step() else return true
+    @auditor.note_event(replies.event_line(@robot.machine, event))
+  }
+
+  false
+}
+
+fn Shift.collect_all(edit self) {
+  while @robot.collect() is some(tray) { @auditor.note_collection(replies.tray_map(tray)) }
+}
+
+test "a shift keeps every rule, in any order" (bar: Bar, sparse_percent: Percent, seed: u32) {
+  var rng = random.new(seed), shift = Shift { robot: Robot(), auditor: Auditor { bar } }
+  shift.robot.set_up(bar, sparse_percent)
+
+  // The first two lots differ only in their names.
+  north = Lot {
+    name: "north",
+    species: "pine",
+    min_leaf_area: 300,
+    rows: 1 + rng.below(3),
+    columns: 1 + rng.below(8),
+  }
+
+  wide = Lot { name: "wide", species: "fir", min_leaf_area: 1, rows: 1, columns: 32 }
+  all_lots = [north, Lot { ..north, name: "south" }, wide]
+  for lot in all_lots { shift.robot.declare_lot(lot) }
+
+  var finished = Set<Text>()
+  for _ in 0..60 {
+    lot = all_lots[rng.below(3)]
+    match rng.below(40) {
+      0..=17 => if not finished.has(lot.name) { shift.feed(lot, random_tray(edit rng, lot)) }
+      18..=34 => _ = shift.run(max_steps: rng.below(20))
+      35..=38 => shift.collect_all()
+      else => {
+        shift.robot.finish_lot(lot.name)
+        finished.add(lot.name)
+      }
+    }
+
+    expect replies.status(shift.robot.machine) == shift.auditor.status()
+  }
+
+  for lot in all_lots { shift.robot.finish_lot(lot.name) }
+  expect shift.run(max_steps: 5_000)
+  shift.collect_all()
+  expect shift.auditor.trays.is_empty() and shift.auditor.held.is_empty()
+  expect replies.status(shift.robot.machine) == shift.auditor.status()
+
+  for lot in all_lots {
+    good = shift.auditor.good_by_lot.get(lot.name) else 0
+    outcomes = shift.auditor.outcomes_by_lot.get(lot.name) else []
+    size = lot.rows * lot.columns
+    expect outcomes.count(outcome => outcome == "complete") == good / size
+    expect outcomes.count(outcome => outcome == "partial") == Int(good % size != 0)
+  }
+}
