@@ -15,6 +15,10 @@ pub const options: listener.Options = listener.Options {
   request_read_timeout: 30s,
   shutdown_timeout: 4s,
   files_per_connection: 0,
+
+  // A robot that's full of the largest trays takes about 20 MB.
+  memory_per_connection: 32 << 20,
+  limits: tasks.Limits { cpu: :per_slice(10s), memory: 64 << 20 },
 }
 
 pub fn handle_connection(edit connection: listener.Connection) {

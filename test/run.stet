@@ -1,8 +1,57 @@
-// Tries the built server over real sockets. PROGRAM has its path, and PORT a free port.
+// Tries the built server over real sockets, with the largest input that it allows while other
+// clients are at work. PROGRAM has its path, and PORT a free port.
 import exec
 import net
+import random
 import settings
+import tasks
 import unix
+import server/listener
+
+const tray_count = 100
+const longest_name = "n".repeat(32)
+
+// Returns the reply's lines of data.
+fn ask(edit connection: listener.Connection, command: Str) -> List<Text> {
+  connection.send("{command}\n")
+  var lines = List<Text>()
+  loop {
+    line = connection.read_line(1 << 16).utf8_lossy()
+    if line.starts_with("ERR") { panic("a command was refused") }
+    if line.starts_with("OK") { return lines }
+    lines.push(line)
+  }
+}
+
+// Half of each tray's seedlings are weak, so exactly half of the trays can be completed.
+fn half_weak_tray(edit rng: random.Rng, side: Int) -> Text {
+  var cells = List.filled_by(side * side, cell => "{longest_name}:{Int.max_value() - cell % 2}")
+  rng.shuffle(edit cells)
+  cells.chunks(side).map(row => row.join(" ")).join(" / ")
+}
+
+fn run_shift(port: net.Port, side: Int, seed: Int) {
+  socket = net.connect("127.0.0.1", port)
+  var connection = listener.wrap_outgoing(socket.id(), 60s), rng = random.new(seed)
+  _ = ask(edit connection, "SETUP 16 2 50")
+  _ = ask(edit connection, "LOT {longest_name} {longest_name} {Int.max_value()} {side} {side}")
+  for _ in 0..tray_count {
+    _ = ask(edit connection, "TRAY {longest_name} {half_weak_tray(edit rng, side)}")
+  }
+
+  _ = ask(edit connection, "FINISH {longest_name}")
+  _ = ask(edit connection, "RUN")
+
+  var complete = 0, empty = 0
+  for _ in 0..tray_count {
+    map = ask(edit connection, "COLLECT")
+    if map.size != 1 + side + side * side / 2 { panic("a map has the wrong number of lines") }
+    if map[0].contains(" complete ") { complete += 1 }
+    if map[0].contains(" empty ") { empty += 1 }
+  }
+
+  if complete != tray_count / 2 or empty != tray_count / 2 { panic("the yield is wrong") }
+}
 
 fn main() {
   program = Env.get("PROGRAM") else panic("PROGRAM isn't set")
@@ -12,12 +61,7 @@ fn main() {
     else panic("the server didn't start")
   if Exec.stream(server, :output)?.next() is none { panic("the server didn't start") }
 
-  var clients = List<net.Conn>()
-  for _ in 0..100 { clients.push(net.connect("127.0.0.1", port)) }
-  for client in clients { client.add("LOT P27 pine 300 2 4\n".bytes) }
-  for client in clients {
-    if (client.next() else []).utf8_lossy() != "OK\n" { panic("a lot was refused") }
-  }
+  tasks.each_index(16, client => run_shift(port, if client == 0 { 32 } else { 8 }, client))
 
   // On Windows, :term is a kill.
   stopped = exec.stop(server, :term, 10s)
