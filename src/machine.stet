@@ -53,6 +53,19 @@ pub type Machine {
         + copies_in(@collected, seedling)
   }
 
+  // No two seedlings are alike, since their origins differ. So each is in exactly one place.
+  claim every seedling: Seedling {
+    copies_in(@fed, seedling) <= Int(seedling.origin.tray <= @trays_fed)
+  }
+
+  // There's no other way in or out.
+  claim every method except [feed] { @fed == old @fed }
+  claim every method except [collect] { @collected == old @collected }
+
+  // The running totals are true, and add up.
+  claim @trays_fed == @fed.size
+  claim @seedlings_fed == @fed.sum(tray => tray.seedling_count)
+  claim @seedlings_collected == @collected.sum(tray => tray.seedling_count)
   claim @seedlings_fed
     == @trays.sum(tray => tray.seedling_count)
       + @trays.sum(tray => tray.discards.size)
@@ -79,6 +92,7 @@ pub fn Machine.loaded_grippers(self) -> List<Int> {
 // Returns the new tray's number.
 pub fn Machine.feed(edit self, lot: Lot, readings: [Reading?]) -> Int {
   require readings.size == lot.cell_count()
+  claim result == old @trays_fed + 1 and @fed == old @fed + [Tray(result, lot, readings)]
 
   @trays_fed += 1
   tray = Tray(@trays_fed, lot, readings)
@@ -92,6 +106,7 @@ pub fn Machine.feed(edit self, lot: Lot, readings: [Reading?]) -> Int {
 pub fn Machine.collect(edit self) -> Tray? {
   claim (result is not none) == (old @trays).any(tray => tray.stage is :released(_))
   claim if result is some(tray) { tray.stage is :released(_) }
+  claim @collected == if result is some(tray) { old @collected + [tray] } else { old @collected }
 
   slot = try @trays.find_where(tray => tray.stage is :released(_))
   tray = @trays.remove(slot)

@@ -52,6 +52,11 @@ pub fn Tray.new(number: Int, lot: Lot, readings: [Reading?]) -> Tray {
     }
   }
 
+  claim result.discards.is_empty()
+  claim every seedling: Seedling {
+    result.copies_of(seedling) <= Int(seedling.origin.tray == number)
+  }
+
   cells = List.filled_by(readings.size, cell => readings[cell].map(reading => Seedling {
     lot: lot.name,
     reading,
