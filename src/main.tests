@@ -193,6 +193,12 @@ test "each connection has a robot of its own" with scenarios {
   })
 }
 
+test "a blank line is ignored" with scenarios {
+  with_server(() => {
+    expect send("LOT P27 pine 300 1 1\n\n \r\nTRAY P27 .") == ["OK", "OK 1"]
+  })
+}
+
 test "nothing runs after QUIT, an unknown command or an overlong line" with scenarios {
   with_server(() => {
     endings: List<(Text, Text)> = [
