@@ -23,3 +23,14 @@ SPEC.md is a brief, so these were decided without the owner.
 5. A seedling that meets the grade is never thrown away.
 6. A tray's map gives the true origin of every seedling that was moved.
 7. A finished lot yields as many complete trays as its good seedlings can fill.
+
+## Other rules
+- A trip is finished before anything else. Then full and empty trays are released, then new trays
+  are graded, and then the lot with the oldest tray that has work to do gets the next action.
+- Between trays that are equally full, the older is chosen, first to be filled and then to give.
+- Each lot keeps its donor while other lots are worked on.
+- A seedling that's moved twice still shows the cell that it was fed in at.
+- A lot can't be changed, reopened or declared again. Finishing it twice is harmless.
+- A tray's number is never used again on its connection, and a refused tray takes none.
+- Once a tray is collected, the robot keeps only its totals.
+- A blank line is ignored, and gets no reply. A line has 30 seconds to arrive once it has begun.

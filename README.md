@@ -1,4 +1,111 @@
 # Seedling Tray Gap Filler
 
-A TCP server that simulates a nursery robot, which removes weak seedlings from trays and fills the
-gaps from a donor tray. Each connection has a robot of its own.
+A TCP server that simulates a nursery robot. Test software feeds in trays. The robot grades them,
+blows out the failures, fills the gaps from a donor tray with a row of linked grippers, and returns
+maps that give the origin of every moved seedling.
+
+    stet build
+    tmp/main --listen 127.0.0.1:7000
+
+Each connection has a robot of its own, which ends with it. The same commands always get the same
+replies. There's no sign-in, so listen only where your test software runs.
+
+## A session
+Connect with `nc 127.0.0.1 7000` or the like, and send what follows each `>`.
+
+    > LOT P27 pine 300 2 4
+    OK
+    > TRAY P27 pine:410 pine:80 pine:430 . / pine:450 pine:460 birch:900 pine:480
+    OK 1
+    > TRAY P27 pine:510 . . pine:20 / pine:550 pine:560 pine:570 .
+    OK 2
+    > RUN
+    GRADE 1 kept=5 discarded=2
+    GRADE 2 kept=4 discarded=1
+    DONOR 2 sparse
+    PICK 2 g2=r2c1 g3=r2c2 g4=r2c3
+    PLANT 1 g2=r1c2 g4=r1c4
+    PLANT 1 g3=r2c3
+    RELEASE 1 complete
+    OK idle
+    > COLLECT
+    TRAY 1 P27 complete 8/8
+    ROW 1 pine:410 pine:550@t2r2c1 pine:430 pine:570@t2r2c3
+    ROW 2 pine:450 pine:460 pine:560@t2r2c2 pine:480
+    DISCARD r1c2 pine:80 weak
+    DISCARD r2c3 birch:900 wrong_species
+    OK
+    > STATUS
+    TRAY 2 P27 donor 1/8
+    SEEDLINGS fed=12 trays=1 grippers=0 discarded=3 collected=8
+    OK
+
+## The protocol
+A command is one line of words, and case matters. Its reply is any number of lines of data, and then
+`OK …` or `ERR code explanation`. Trays, rows, columns and grippers are numbered from 1.
+
+| Command | What it does |
+|-|-|
+| `SETUP grippers spacing sparse` | Sets the number of grippers, how many columns apart they are, and the percentage full at or below which a tray is sparse. It's only allowed before the first tray. The default is `4 1 50`. |
+| `LOT name species min-area rows columns` | Declares a seed lot. Its grade is that species, with at least that leaf area in whole mm². |
+| `TRAY lot cells…` | Feeds in a tray, and replies `OK number`. A cell is `species:area`, or `.` if it's empty. The word `/` goes between rows. |
+| `FINISH lot` | Says that no more of the lot is coming, so that the robot can use up what's left. |
+| `STEP` | Does one action and reports it, or replies `OK idle`. The robot only moves on `STEP` and `RUN`. |
+| `RUN` | Steps until there's nothing to do, and ends with `OK idle`. |
+| `COLLECT` | Takes out the released tray with the lowest number and returns its map, or replies `OK none`. |
+| `MAP tray` | Returns the map of a tray that's still in the robot. |
+| `STATUS` | Lists the trays, a `GRIPPER number seedling` line for each loaded gripper, and the totals. |
+| `QUIT` | Closes the connection. |
+
+| Action | What happened |
+|-|-|
+| `GRADE tray kept=n discarded=n` | The failures were blown out. |
+| `DONOR tray reason` | It became its lot's donor. The reason is `sparse`, `crowded` or `finishing`. |
+| `REQUEUE tray` | The donor went back to wait, as it was fuller than the tray that it would fill. |
+| `PICK tray g2=r2c1 …` | The bar went down once, and these grippers took these cells' seedlings. |
+| `PLANT tray g2=r1c2 …` | The bar went down once, and these grippers planted these cells. |
+| `RELEASE tray outcome` | It's ready to collect, as `complete`, `partial` or `empty`. |
+
+A map begins with `TRAY number lot stage seedlings/cells`. The stage is `ungraded`, `waiting`,
+`donor` or an outcome. In a row, `@t2r2c1` marks a seedling that was fed in at tray 2, row 2,
+column 1. The `DISCARD` lines record what was blown out of this tray.
+
+src/refusal.stet lists the `ERR` codes. A refused command changes nothing, but `unknown_command`
+closes the connection. So does `BYE`, which is followed by `busy`, `idle` (after an hour),
+`line_too_long` or `shutting_down`.
+
+A robot takes 1,000 lots, and holds 100 uncollected trays of up to 32 by 32 cells. It has up to 16
+grippers, which span at most 32 columns. A name is up to 32 letters, digits, hyphens and
+underscores, and a line up to 64 KB. The largest `RUN` takes about 2 seconds and 20 MB.
+
+## How the robot decides
+**Trays.** Within a lot, it fills the fullest tray first. When it needs a donor, it takes the
+sparsest tray, if that's sparse. Otherwise it waits for a sparse one to arrive, and it doesn't fill a
+tray that's sparse itself. It stops waiting when the lot is crowded, with four graded trays
+unreleased, or finished. Then the sparsest gives to the fullest, however full each is. Only a
+finished lot's last tray leaves as partial.
+
+**Trips.** The grippers are on one bar, which lies along a row and may overhang the tray. A trip is
+one pick, and then as many stops as it takes to plant the load, each of which plants all that one
+stop can. The robot chooses a pick that fills the most gaps, and among those, one with the fewest
+stops. It doesn't plan beyond that trip.
+
+## What's proved
+These hold for the simulated machine, whatever is fed in and whichever moves are chosen.
+- Every seedling that was fed in is in exactly one place: a tray's cell, a gripper or a tray's
+  discards. It keeps its lot, species, leaf area and origin, and only leaves in a collected tray.
+- Nothing is planted into an occupied cell.
+- A tray only holds seedlings of its own lot, and the grippers hold one lot at a time.
+- A tray leaves as complete only if every cell has a seedling that meets the grade.
+- A seedling that meets the grade is never discarded.
+
+It's also proved that the totals add up to the number fed in, that the robot never goes idle with a
+loaded gripper, and that it only releases a partly filled tray once its lot is finished.
+
+## What's only tested or checked
+- That the robot gets its work done is tested: a run ends, and a finished lot yields as many
+  complete trays as its good seedlings can fill. So are its choices of donors, picks and stops.
+- Reading commands, writing replies and the bar's geometry are tested. src/audit.tests replays the
+  actions of random sessions from their text, and checks each collected map and status against them.
+- That a gripper only closes on a seedling, and that a load has a tray to go to, are checked on every
+  trip. A bug there would end that connection.
