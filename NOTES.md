@@ -28,6 +28,8 @@ SPEC.md is a brief, so these were decided without the owner.
 - A trip is finished before anything else. Then full and empty trays are released, then new trays
   are graded, and then the lot with the oldest tray that has work to do gets the next action.
 - Between trays that are equally full, the older is chosen, first to be filled and then to give.
+- Between picks or stops that are equally good, the bar goes to the first row, and then as far toward
+  the first column as it can.
 - Each lot keeps its donor while other lots are worked on.
 - A seedling that's moved twice still shows the cell that it was fed in at.
 - A lot can't be changed, reopened or declared again. Finishing it twice is harmless.

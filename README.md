@@ -87,8 +87,14 @@ finished lot's last tray leaves as partial.
 
 **Trips.** The grippers are on one bar, which lies along a row and may overhang the tray. A trip is
 one pick, and then as many stops as it takes to plant the load, each of which plants all that one
-stop can. The robot chooses a pick that fills the most gaps, and among those, one with the fewest
-stops. It doesn't plan beyond that trip.
+stop can. No other pick from that donor would fill more of that tray's gaps.
+
+To choose among such picks, the robot rehearses planting everything that's under the grippers at each
+position over the donor, and takes the load that needed the fewest stops. If that's more seedlings
+than there are gaps, it leaves behind those that the rehearsal didn't plant.
+
+So a trip doesn't always have the fewest stops possible. Leaving other seedlings behind, or choosing
+a stop differently, can sometimes save one. Nor does the robot plan beyond that trip.
 
 ## What's proved
 These hold for the simulated machine, whatever is fed in and whichever moves are chosen.

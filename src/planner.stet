@@ -1,6 +1,7 @@
 // Plans a trip, which is one pick from the donor and then as many stops over the target as it takes
-// to plant the load. It chooses a pick that fills the most gaps, and among those the one that needs
-// the fewest stops, given that each stop plants all that one can. It doesn't look past this trip.
+// to plant the load. It rehearses the whole load at each position over the donor, with each stop
+// planting all that one can. Of the loads that fill the most gaps, it chooses the one that took the
+// fewest stops. It doesn't try parts of a load, or look past this trip.
 import ./bar { Bar, Pick, Position }
 import ./trays { Tray }
 

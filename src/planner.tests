@@ -1,5 +1,6 @@
 import random
 import ./pictures { lot_for, rows_of }
+import ./plain_planner { PlainTrip, Visit, plain_stops, plain_trip, planted }
 
 const four = Bar { grippers: 4, spacing: 1 }
 
@@ -82,4 +83,67 @@ test "no pick fills more gaps, and no stop plants more of the load" (bar: Bar, s
       and target.cells[cell] is none
   )
   expect planted == most_over('.', target_picture, bar, pick.grippers)
+}
+
+// Makes a trip as the robot does, which chooses each stop afresh.
+fn real_trip(bar: Bar, donor: Str, target: Str) -> PlainTrip {
+  pick = choose_pick(bar, drawn(donor), drawn(target))
+  var held = copy pick.grippers, picture: Text = target, stops = List<Visit>()
+  while not held.is_empty() {
+    tray = drawn(picture)
+    position = choose_stop(bar, held, tray)
+    grippers = held.filter(
+      gripper => bar.cell_under(gripper, position, tray.lot) is some(cell)
+        and tray.cells[cell] is none
+    )
+    expect not grippers.is_empty()
+
+    stop = Visit { row: position.row, column: position.column, grippers }
+    held.retain(gripper => not grippers.has(gripper))
+    picture = planted(picture, bar, stop)
+    stops.push(stop)
+  }
+
+  PlainTrip {
+    pick: Visit { row: pick.position.row, column: pick.position.column, grippers: pick.grippers },
+    stops,
+  }
+}
+
+// Small trays often have fewer gaps than there are grippers, and many picks that tie.
+test "no whole load that fills as many gaps takes fewer stops" (seed: u32) {
+  var rng = random.new(seed)
+  for _ in 0..5 {
+    bar = Bar { grippers: 2 + rng.below(7), spacing: 1 + rng.below(2) }
+    rows = 1 + rng.below(3)
+    columns = 4 + rng.below(9)
+    donor = random_picture(edit rng, rows, columns)
+    target = random_picture(edit rng, rows, columns)
+    if not donor.has('#') or not target.has('.') { continue }
+    expect real_trip(bar, donor, target) == plain_trip(bar, donor, target)
+  }
+}
+
+test "any bar makes the plain planner's trip over the widest tray" (bar: Bar, seed: u32) {
+  var rng = random.new(seed)
+  donor = random_picture(edit rng, 1, 32)
+  target = random_picture(edit rng, 1, 32)
+  if not donor.has('#') or not target.has('.') { return }
+  expect real_trip(bar, donor, target) == plain_trip(bar, donor, target)
+}
+
+// These two are the limits that README.md admits to.
+test "a load with seedlings to spare isn't tried with other grippers left open" {
+  bar = Bar { grippers: 8, spacing: 1 }
+  target = "##.####.#/####..##."
+  trip = real_trip(bar, "#####..#./##.#.#...", target)
+  expect trip.pick == Visit { row: 0, column: -3, grippers: [3, 4, 5, 6, 7] }
+  expect trip.stops.size == 3
+  expect plain_stops(bar, [0, 1, 2, 4, 7], target).size == 2
+}
+
+test "a stop plants all it can, even if planting less would save one" {
+  // Planting grippers 2 and 4 in the first row would leave just one more stop.
+  trip = real_trip(Bar { grippers: 5, spacing: 1 }, "#####/.....", "##.#./#..#.")
+  expect trip.stops.map(stop => stop.grippers) == [[1, 2, 4], [3], [0]]
 }
