@@ -26,7 +26,8 @@ SPEC.md is a brief, so these were decided without the owner.
 
 ## Other rules
 - A trip is finished before anything else. Then full and empty trays are released, then new trays
-  are graded, and then the lot with the oldest tray that has work to do gets the next action.
+  are graded, each oldest first. Then, of the lots that have work to do, the one with the oldest
+  unreleased tray gets the next action.
 - Between trays that are equally full, the older is chosen, first to be filled and then to give.
 - Between picks or stops that are equally good, the bar goes to the first row, and then as far toward
   the first column as it can.

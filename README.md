@@ -81,9 +81,12 @@ underscores, and a line up to 64 KB. The largest `RUN` takes about 2 seconds and
 ## How the robot decides
 **Trays.** Within a lot, it fills the fullest tray first. When it needs a donor, it takes the
 sparsest tray, if that's sparse. Otherwise it waits for a sparse one to arrive, and it doesn't fill a
-tray that's sparse itself. It stops waiting when the lot is crowded, with four graded trays
-unreleased, or finished. Then the sparsest gives to the fullest, however full each is. Only a
-finished lot's last tray leaves as partial.
+tray that's sparse itself. It doesn't wait while the lot is crowded, with four or more graded trays
+unreleased, or once it's finished. Then it fills the fullest, and takes the sparsest if it needs a
+donor, however full each is.
+
+A tray stays the donor, even if a sparser one arrives, until it's released or it's fuller than the
+tray that it would fill. Only a finished lot's last tray leaves as partial.
 
 **Trips.** The grippers are on one bar, which lies along a row and may overhang the tray. A trip is
 one pick, and then as many stops as it takes to plant the load, each of which plants all that one

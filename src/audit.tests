@@ -1,8 +1,10 @@
 // Runs random shifts past an auditor, which sees only the text that a client would. It moves the
 // seedlings around its own books as the events say, and checks each rule in NOTES.md against them.
+// It also knows which action should come next.
 import random
 import ./bar { Bar }
 import ./lots { Lot }
+import ./plain_schedule { Decision, ListedTray, PlainSchedule }
 import ./protocol
 import ./replies
 import ./robot { Robot }
@@ -18,9 +20,11 @@ type AuditedTray {
 
 type Auditor {
   bar: Bar,
+  schedule: PlainSchedule,
   trays: Map<Int, AuditedTray> = Map(),
   held: Map<Int, Text> = Map(),  // Labels, by gripper.
   held_lot: Text = "",
+  tray_to_fill: Int? = none,
   fed: Int = 0,
   discarded: Int = 0,
   collected: Int = 0,
@@ -44,7 +48,27 @@ fn Auditor.note_tray(edit self, number: Int, lot: Lot, description: Str) {
   @trays[number] = tray
 }
 
+// Returns none if the robot should be idle.
+fn Auditor.due_decision(self) -> Decision? {
+  if not @held.is_empty() {
+    number = @tray_to_fill else panic("a load has no tray to fill")
+    return Decision { words: "PLANT {number}", tray_to_fill: number }
+  }
+
+  @schedule.decide(@trays.map((number, tray) => ListedTray {
+    number,
+    lot: tray.lot.name,
+    stage: tray.stage,
+    seedlings: tray.labels.size,
+    cells: tray.lot.rows * tray.lot.columns,
+  }))
+}
+
 fn Auditor.note_event(edit self, line: Str) {
+  due = @due_decision() else panic("the robot should be idle")
+  expect "{line.trim()} ".starts_with("{due.words} ")
+  @tray_to_fill = due.tray_to_fill
+
   words = line.words().list()
   number = number_in(words[1])
   expect @held.is_empty() == (words[0] != "PLANT")
@@ -122,10 +146,14 @@ fn AuditedTray.heading(self, number: Int) -> Text {
   "TRAY {number} {@lot.name} {@stage} {@labels.size}/{@lot.rows * @lot.columns}\n"
 }
 
+fn Auditor.released_numbers(self) -> List<Int> {
+  @trays.keys().filter(number => @trays[number].stage is "complete" | "partial" | "empty")
+}
+
 fn Auditor.note_collection(edit self, map: Str) {
   number = number_in(map.words().get(1))
+  expect number == @released_numbers().min()
   tray = @trays.swap_remove(number) else panic("an unknown tray was collected")
-  expect tray.stage is "complete" | "partial" | "empty"
   @collected += tray.labels.size
 
   var expected = tray.heading(number)
@@ -176,7 +204,11 @@ fn Shift.feed(edit self, lot: Lot, description: Str) {
 // Returns whether the robot became idle.
 fn Shift.run(edit self, max_steps: Int) -> Bool {
   for _ in 0..max_steps {
-    event = @robot.step() else return true
+    event = @robot.step() else {
+      expect @auditor.due_decision() is none
+      return true
+    }
+
     @auditor.note_event(replies.event_line(@robot.machine, event))
   }
 
@@ -185,10 +217,17 @@ fn Shift.run(edit self, max_steps: Int) -> Bool {
 
 fn Shift.collect_all(edit self) {
   while @robot.collect() is some(tray) { @auditor.note_collection(replies.tray_map(tray)) }
+  expect @auditor.released_numbers().is_empty()
+}
+
+fn Shift.finish(edit self, lot: Lot) {
+  @robot.finish_lot(lot.name)
+  @auditor.schedule.finished.add(lot.name)
 }
 
 test "a shift keeps every rule, in any order" (bar: Bar, sparse_percent: Percent, seed: u32) {
-  var rng = random.new(seed), shift = Shift { robot: Robot(), auditor: Auditor { bar } }
+  auditor = Auditor { bar, schedule: PlainSchedule { sparse_percent } }
+  var rng = random.new(seed), shift = Shift { robot: Robot(), auditor }
   shift.robot.set_up(bar, sparse_percent)
 
   // The first two lots differ only in their names.
@@ -204,23 +243,21 @@ test "a shift keeps every rule, in any order" (bar: Bar, sparse_percent: Percent
   all_lots = [north, Lot { ..north, name: "south" }, wide]
   for lot in all_lots { shift.robot.declare_lot(lot) }
 
-  var finished = Set<Text>()
   for _ in 0..60 {
     lot = all_lots[rng.below(3)]
     match rng.below(40) {
-      0..=17 => if not finished.has(lot.name) { shift.feed(lot, random_tray(edit rng, lot)) }
+      0..=17 => if not shift.auditor.schedule.finished.has(lot.name) {
+        shift.feed(lot, random_tray(edit rng, lot))
+      }
       18..=34 => _ = shift.run(max_steps: rng.below(20))
       35..=38 => shift.collect_all()
-      else => {
-        shift.robot.finish_lot(lot.name)
-        finished.add(lot.name)
-      }
+      else => shift.finish(lot)
     }
 
     expect replies.status(shift.robot.machine) == shift.auditor.status()
   }
 
-  for lot in all_lots { shift.robot.finish_lot(lot.name) }
+  for lot in all_lots { shift.finish(lot) }
   expect shift.run(max_steps: 5_000)
   shift.collect_all()
   expect shift.auditor.trays.is_empty() and shift.auditor.held.is_empty()
