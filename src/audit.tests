@@ -1,9 +1,10 @@
 // Runs random shifts past an auditor, which sees only the text that a client would. It moves the
 // seedlings around its own books as the events say, and checks each rule in NOTES.md against them.
-// It also knows which action should come next.
+// It also knows which action should come next, down to the grippers and the cells.
 import random
 import ./bar { Bar }
-import ./lots { Lot }
+import ./lots { Lot, Name, Side }
+import ./plain_planner { Visit, plain_trip }
 import ./plain_schedule { Decision, ListedTray, PlainSchedule }
 import ./protocol
 import ./replies
@@ -25,6 +26,7 @@ type Auditor {
   held: Map<Int, Text> = Map(),  // Labels, by gripper.
   held_lot: Text = "",
   tray_to_fill: Int? = none,
+  stops_left: List<Visit> = [],
   fed: Int = 0,
   discarded: Int = 0,
   collected: Int = 0,
@@ -48,11 +50,12 @@ fn Auditor.note_tray(edit self, number: Int, lot: Lot, description: Str) {
   @trays[number] = tray
 }
 
+fn Auditor.target(self) -> Int { @tray_to_fill else panic("a trip has no tray to fill") }
+
 // Returns none if the robot should be idle.
 fn Auditor.due_decision(self) -> Decision? {
   if not @held.is_empty() {
-    number = @tray_to_fill else panic("a load has no tray to fill")
-    return Decision { words: "PLANT {number}", tray_to_fill: number }
+    return Decision { words: "PLANT {@target()}", tray_to_fill: @target() }
   }
 
   @schedule.decide(@trays.map((number, tray) => ListedTray {
@@ -76,11 +79,33 @@ fn Auditor.note_event(edit self, line: Str) {
     "GRADE" => @note_grading(number, line)
     "DONOR" => expect replace(edit @trays[number].stage, "donor") == "waiting"
     "REQUEUE" => expect replace(edit @trays[number].stage, "waiting") == "donor"
-    "PICK" => @note_pick(number, linked_transfers(@bar, words[2..]))
-    "PLANT" => @note_planting(number, linked_transfers(@bar, words[2..]))
+    "PICK" => {
+      trip = plain_trip(@bar, @trays[number].picture(), @trays[@target()].picture())
+      expect words[2..].join(" ") == visit_words(@bar, trip.pick)
+      @stops_left = trip.stops
+      @note_pick(number, linked_transfers(@bar, words[2..]))
+    }
+    "PLANT" => {
+      expect words[2..].join(" ") == visit_words(@bar, @stops_left.remove(0))
+      @note_planting(number, linked_transfers(@bar, words[2..]))
+    }
     "RELEASE" => @note_release(number, words[2])
     else => panic("there's no such event")
   }
+}
+
+fn AuditedTray.picture(self) -> Text {
+  rows = List.filled_by(@lot.rows, row => List.filled_by(@lot.columns, column => {
+    if @labels.has("r{row + 1}c{column + 1}") { "#" } else { "." }
+  }))
+
+  rows.map(row => row.join("")).join("/")
+}
+
+fn visit_words(bar: Bar, visit: Visit) -> Text {
+  visit.grippers
+    .map(gripper => "g{gripper + 1}=r{visit.row + 1}c{visit.column + gripper * bar.spacing + 1}")
+    .join(" ")
 }
 
 fn Auditor.note_grading(edit self, number: Int, line: Str) {
@@ -194,7 +219,14 @@ fn random_tray(edit rng: random.Rng, lot: Lot) -> Text {
   description
 }
 
-type Shift { robot: Robot, auditor: Auditor }
+type Shift { robot: Robot, auditor: Auditor, lots: List<Lot> }
+
+fn Shift.new(bar: Bar, sparse_percent: Percent, lots: [Lot]) -> Shift {
+  var robot = Robot()
+  robot.set_up(bar, sparse_percent)
+  for lot in lots { robot.declare_lot(lot) }
+  Shift { robot, auditor: Auditor { bar, schedule: PlainSchedule { sparse_percent } }, lots }
+}
 
 fn Shift.feed(edit self, lot: Lot, description: Str) {
   :feed(name, rows) = protocol.parse("TRAY {lot.name}{description}") else panic("it's a tray")
@@ -225,49 +257,66 @@ fn Shift.finish(edit self, lot: Lot) {
   @auditor.schedule.finished.add(lot.name)
 }
 
-test "a shift keeps every rule, in any order" (bar: Bar, sparse_percent: Percent, seed: u32) {
-  auditor = Auditor { bar, schedule: PlainSchedule { sparse_percent } }
-  var rng = random.new(seed), shift = Shift { robot: Robot(), auditor }
-  shift.robot.set_up(bar, sparse_percent)
-
-  // The first two lots differ only in their names.
-  north = Lot {
-    name: "north",
-    species: "pine",
-    min_leaf_area: 300,
-    rows: 1 + rng.below(3),
-    columns: 1 + rng.below(8),
-  }
-
-  wide = Lot { name: "wide", species: "fir", min_leaf_area: 1, rows: 1, columns: 32 }
-  all_lots = [north, Lot { ..north, name: "south" }, wide]
-  for lot in all_lots { shift.robot.declare_lot(lot) }
-
-  for _ in 0..60 {
-    lot = all_lots[rng.below(3)]
+// Feeds, steps, collects and finishes in a random order.
+fn Shift.work(edit self, edit rng: random.Rng, commands: Int) {
+  for _ in 0..commands {
+    lot = @lots[rng.below(@lots.size)]
     match rng.below(40) {
-      0..=17 => if not shift.auditor.schedule.finished.has(lot.name) {
-        shift.feed(lot, random_tray(edit rng, lot))
+      0..=17 => if not @auditor.schedule.finished.has(lot.name) {
+        @feed(lot, random_tray(edit rng, lot))
       }
-      18..=34 => _ = shift.run(max_steps: rng.below(20))
-      35..=38 => shift.collect_all()
-      else => shift.finish(lot)
+      18..=34 => _ = @run(max_steps: rng.below(20))
+      35..=38 => @collect_all()
+      else => @finish(lot)
     }
 
-    expect replies.status(shift.robot.machine) == shift.auditor.status()
+    expect replies.status(@robot.machine) == @auditor.status()
   }
+}
 
-  for lot in all_lots { shift.finish(lot) }
-  expect shift.run(max_steps: 5_000)
-  shift.collect_all()
-  expect shift.auditor.trays.is_empty() and shift.auditor.held.is_empty()
-  expect replies.status(shift.robot.machine) == shift.auditor.status()
+// Finishes every lot, empties the robot, and checks what each lot yielded.
+fn Shift.close(edit self) {
+  for lot in copy @lots { @finish(lot) }
+  expect @run(max_steps: 5_000)
+  @collect_all()
+  expect @auditor.trays.is_empty() and @auditor.held.is_empty()
+  expect replies.status(@robot.machine) == @auditor.status()
 
-  for lot in all_lots {
-    good = shift.auditor.good_by_lot.get(lot.name) else 0
-    outcomes = shift.auditor.outcomes_by_lot.get(lot.name) else []
+  for lot in @lots {
+    good = @auditor.good_by_lot.get(lot.name) else 0
+    outcomes = @auditor.outcomes_by_lot.get(lot.name) else []
     size = lot.rows * lot.columns
     expect outcomes.count(outcome => outcome == "complete") == good / size
     expect outcomes.count(outcome => outcome == "partial") == Int(good % size != 0)
   }
+}
+
+fn pine_lot(name: Name, rows: Side, columns: Side) -> Lot {
+  Lot { name, species: "pine", min_leaf_area: 300, rows, columns }
+}
+
+test "a shift keeps every rule, in any order" (bar: Bar, sparse_percent: Percent, seed: u32) {
+  var rng = random.new(seed)
+
+  // The first two lots differ only in their names.
+  north = pine_lot("north", rows: 1 + rng.below(3), columns: 1 + rng.below(8))
+  wide = Lot { name: "wide", species: "fir", min_leaf_area: 1, rows: 1, columns: 32 }
+  var shift = Shift(bar, sparse_percent, [north, Lot { ..north, name: "south" }, wide])
+  shift.work(edit rng, commands: 60)
+  shift.close()
+}
+
+test "so does a shift of tall trays" (bar: Bar, sparse_percent: Percent, seed: u32) {
+  var rng = random.new(seed)
+  tall = pine_lot("tall", rows: 4 + rng.below(29), columns: 1 + rng.below(4))
+  var shift = Shift(bar, sparse_percent, [tall, pine_lot("tallest", rows: 32, columns: 2)])
+  shift.work(edit rng, commands: 20)
+  shift.close()
+}
+
+test "so does a shift of the largest trays" {
+  largest = pine_lot("largest", rows: 32, columns: 32)
+  var rng = random.new(1), shift = Shift(Bar { grippers: 4, spacing: 1 }, 50, [largest])
+  for _ in 0..3 { shift.feed(largest, random_tray(edit rng, largest)) }
+  shift.close()
 }
