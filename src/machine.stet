@@ -93,6 +93,7 @@ pub fn Machine.loaded_grippers(self) -> List<Int> {
 pub fn Machine.feed(edit self, lot: Lot, readings: [Reading?]) -> Int {
   require readings.size == lot.cell_count()
   claim result == old @trays_fed + 1 and @fed == old @fed + [Tray(result, lot, readings)]
+  claim @trays == old @trays + [Tray(result, lot, readings)]
 
   @trays_fed += 1
   tray = Tray(@trays_fed, lot, readings)

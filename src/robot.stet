@@ -14,12 +14,26 @@ pub type Robot {
   policy: Policy = Policy {},
   lots: Map<Name, Lot> = Map(),
 }
+  // A name stands for one lot, and every tray is of a lot just as it was declared.
+  claim every name, lot in @lots { lot.name == name }
+  claim every tray in @machine.trays { @lots.get(tray.lot.name) == tray.lot }
+
+  // A lot is never changed or reopened.
+  claim every method {
+    every name, lot in old @lots { @lots.get(name) == lot }
+  }
+  claim every method {
+    every name in old @policy.finished_lots { @policy.finished_lots.has(name) }
+  }
 
 pub fn Robot.new() -> Robot { Robot {} }
 
 pub fn Robot.set_up(edit self, bar: Bar, sparse_percent: Percent) {
   claim fails == (old @machine.trays_fed > 0)
   claim if fails { identical(self, old self) }
+  claim if succeeds {
+    @machine.bar == bar and @policy.sparse_percent == sparse_percent
+  }
 
   if @machine.trays_fed > 0 { fail Refusal.already_started }
   @machine = Machine(bar)
@@ -27,7 +41,9 @@ pub fn Robot.set_up(edit self, bar: Bar, sparse_percent: Percent) {
 }
 
 pub fn Robot.declare_lot(edit self, lot: Lot) {
+  claim succeeds == (not (old @lots).has(lot.name) and old @lots.size < 1_000)
   claim if fails { identical(self, old self) }
+  claim if succeeds { @lots.get(lot.name) == lot }
 
   if @lots.has(lot.name) { fail Refusal.lot_exists }
   if @lots.size >= max_lots { fail Refusal.too_many_lots }
@@ -36,17 +52,50 @@ pub fn Robot.declare_lot(edit self, lot: Lot) {
 
 // Returns the new tray's number.
 pub fn Robot.feed(edit self, lot_name: Name, rows: [List<Reading?>]) -> Int {
+  // A tray is accepted if it has the shape of a lot that's still open, and there's room for it.
+  claim succeeds
+    == (@lots.get(lot_name) is some(lot)
+      and not @policy.finished_lots.has(lot_name)
+      and rows.size == lot.rows
+      and (every row in rows { row.size == lot.columns })
+      and old @machine.trays.size < 100)
   claim if fails { identical(self, old self) }
+
+  // It joins the other trays with the next number, and the lot that was named.
+  claim if succeeds {
+    @machine.trays.last() is some(tray)
+      and @machine.trays == old @machine.trays + [tray]
+      and result == old @machine.trays_fed + 1
+      and tray.number == result
+      and tray.lot.name == lot_name
+      and tray.is_as_described(rows)
+  }
 
   lot = @lots.get(lot_name) else fail Refusal.no_such_lot
   if @policy.finished_lots.has(lot_name) { fail Refusal.lot_finished }
   if rows.size != lot.rows or rows.any(row => row.size != lot.columns) { fail Refusal.wrong_shape }
   if @machine.trays.size >= max_trays { fail Refusal.too_many_trays }
+  proof rows_are_joined_in_order(rows, lot.columns)
   @machine.feed(lot, rows.flat_map(row => row))
 }
 
+proof fn rows_are_joined_in_order(rows: [List<Reading?>], columns: Int) {
+  require every row in rows { row.size == columns }
+  claim rows.flat_map(row => row).size == rows.size * columns
+  claim every row in 0..rows.size {
+    every column in 0..columns {
+      rows.flat_map(cells => cells).get(row * columns + column) == some(rows[row][column])
+    }
+  }
+}
+
 pub fn Robot.finish_lot(edit self, lot_name: Name) {
+  claim succeeds == @lots.has(lot_name)
   claim if fails { identical(self, old self) }
+  claim every name: Name {
+    @policy.finished_lots.has(name)
+      == ((old @policy.finished_lots).has(name) or (succeeds and name == lot_name))
+  }
 
   if not @lots.has(lot_name) { fail Refusal.no_such_lot }
   @policy.finished_lots.add(lot_name)

@@ -67,6 +67,21 @@ pub fn Tray.new(number: Int, lot: Lot, readings: [Reading?]) -> Tray {
   Tray { number, lot, stage: :ungraded, cells, seedling_count }
 }
 
+// Whether each row and column holds just what was described there, and is its seedling's origin.
+pub spec fn Tray.is_as_described(self, rows: [List<Reading?>]) -> Bool {
+  @stage is :ungraded and @discards.is_empty() and every row, readings in rows {
+    every column, reading in readings {
+      at = row * @lot.columns + column
+      @cells.get(at) is some(cell) and match cell {
+        some(seedling) => reading == seedling.reading
+          and seedling.origin.tray == @number
+          and seedling.origin.cell == at
+        none => reading is none
+      }
+    }
+  }
+}
+
 // How many times a seedling appears here, in a cell or among the discards.
 pub spec fn Tray.copies_of(self, seedling: Seedling) -> Int {
   @cells.count(cell => cell == seedling) + @discards.count(discard => discard == seedling)
