@@ -1,7 +1,7 @@
 // The simulated hardware, which holds every seedling from when it's fed in until it's collected.
 import ./bar { Bar, Pick, Position }
 import ./lots { Lot, Reading, Seedling }
-import ./trays { Tray }
+import ./trays { Outcome, Tray }
 
 pub type Job =
   | grade
@@ -58,6 +58,14 @@ pub type Machine {
     copies_in(@fed, seedling) <= Int(seedling.origin.tray <= @trays_fed)
   }
 
+  // A partial tray is its lot's last. No other is left to release, and nothing is left to plant.
+  claim every lot: Lot {
+    @released_count(lot, :partial) == 0
+      or (@released_count(lot, :partial) == 1
+        and @unreleased_count(lot) == 0
+        and @held_count(lot) == 0)
+  }
+
   // There's no other way in or out.
   claim every method except [feed] { @fed == old @fed }
   claim every method except [collect] { @collected == old @collected }
@@ -77,6 +85,21 @@ spec fn copies_in(trays: [Tray], seedling: Seedling) -> Int {
   trays.sum(tray => tray.copies_of(seedling))
 }
 
+// How many of a lot's trays have been released with this outcome, including those since collected.
+pub spec fn Machine.released_count(self, lot: Lot, outcome: Outcome) -> Int {
+  @trays.count(tray => tray.lot == lot and tray.stage == :released(outcome))
+    + @collected.count(tray => tray.lot == lot and tray.stage == :released(outcome))
+}
+
+pub spec fn Machine.unreleased_count(self, lot: Lot) -> Int {
+  @trays.count(tray => tray.lot == lot and tray.stage is not :released(_))
+}
+
+// How many of a lot's seedlings are in the grippers.
+pub spec fn Machine.held_count(self, lot: Lot) -> Int {
+  if @picked_lot == lot { @grippers.count(held => held is not none) } else { 0 }
+}
+
 pub fn Machine.new(bar: Bar) -> Machine {
   Machine { bar, grippers: List.filled(bar.grippers, none) }
 }
@@ -92,6 +115,7 @@ pub fn Machine.loaded_grippers(self) -> List<Int> {
 // Returns the new tray's number.
 pub fn Machine.feed(edit self, lot: Lot, readings: [Reading?]) -> Int {
   require readings.size == lot.cell_count()
+  proved require @released_count(lot, :partial) == 0
   claim result == old @trays_fed + 1 and @fed == old @fed + [Tray(result, lot, readings)]
   claim @trays == old @trays + [Tray(result, lot, readings)]
 
@@ -140,12 +164,21 @@ pub spec fn Machine.allows(self, action: Action) -> Bool {
     :requeue => tray.stage is :donor
     :pick(_) => tray.stage is :donor and not @is_loaded()
     :plant(_) => tray.stage is :waiting and @picked_lot == tray.lot
-    :release => tray.is_on_bench()
+    :release => tray.is_done()
+      or (tray.is_on_bench() and @unreleased_count(tray.lot) == 1 and not @is_loaded())
   }
 }
 
 pub fn Machine.perform(edit self, action: Action) -> Event {
   proved require @allows(action)
+
+  // Only the release of a partly filled tray adds to its lot's partial trays.
+  claim every lot: Lot {
+    tray = (old @trays)[action.slot]
+    @released_count(lot, :partial)
+      == old @released_count(lot, :partial)
+        + Int(action.job is :release and tray.lot == lot and not tray.is_done())
+  }
 
   slot = action.slot
   var event = Event { action }

@@ -18,6 +18,11 @@ pub type Robot {
   claim every name, lot in @lots { lot.name == name }
   claim every tray in @machine.trays { @lots.get(tray.lot.name) == tray.lot }
 
+  // A tray only leaves as partial once its lot is finished.
+  claim every lot: Lot {
+    @machine.released_count(lot, :partial) == 0 or @policy.finished_lots.has(lot.name)
+  }
+
   // A lot is never changed or reopened.
   claim every method {
     every name, lot in old @lots { @lots.get(name) == lot }

@@ -39,6 +39,9 @@ pub type Tray {
     every cell in @cells { cell is none }
   }
 
+  // A tray that's full or empty is never passed off as partial.
+  claim if @stage is :released(:partial) { 0 < @seedling_count < @cells.size }
+
 pub fn Tray.new(number: Int, lot: Lot, readings: [Reading?]) -> Tray {
   require readings.size == lot.cell_count()
   claim result.number == number and result.lot == lot and result.stage is :ungraded
