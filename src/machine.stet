@@ -58,6 +58,15 @@ pub type Machine {
     copies_in(@fed, seedling) <= Int(seedling.origin.tray <= @trays_fed)
   }
 
+  // A lot has one donor at a time.
+  claim every lot: Lot { @donor_count(lot) <= 1 }
+
+  // Each lot keeps all of its good seedlings in its trays and the grippers.
+  claim every lot: Lot {
+    good_in(@fed, lot) == good_in(@trays, lot) + @held_count(lot) + good_in(@collected, lot)
+  }
+  claim every tray in @collected { tray.stage is :released(_) }
+
   // A partial tray is its lot's last. No other is left to release, and nothing is left to plant.
   claim every lot: Lot {
     @released_count(lot, :partial) == 0
@@ -85,19 +94,54 @@ spec fn copies_in(trays: [Tray], seedling: Seedling) -> Int {
   trays.sum(tray => tray.copies_of(seedling))
 }
 
+spec fn good_in(trays: [Tray], lot: Lot) -> Int {
+  trays.sum(tray => if tray.lot == lot { tray.good_count() } else { 0 })
+}
+
+spec fn released_in(trays: [Tray], lot: Lot, outcome: Outcome) -> Int {
+  trays.count(tray => tray.lot == lot and tray.stage == :released(outcome))
+}
+
+// How many of the seedlings that were fed in as this lot meet its grade.
+pub spec fn Machine.good_fed(self, lot: Lot) -> Int { good_in(@fed, lot) }
+
 // How many of a lot's trays have been released with this outcome, including those since collected.
 pub spec fn Machine.released_count(self, lot: Lot, outcome: Outcome) -> Int {
-  @trays.count(tray => tray.lot == lot and tray.stage == :released(outcome))
-    + @collected.count(tray => tray.lot == lot and tray.stage == :released(outcome))
+  released_in(@trays, lot, outcome) + released_in(@collected, lot, outcome)
 }
 
 pub spec fn Machine.unreleased_count(self, lot: Lot) -> Int {
   @trays.count(tray => tray.lot == lot and tray.stage is not :released(_))
 }
 
+pub spec fn Machine.donor_count(self, lot: Lot) -> Int {
+  @trays.count(tray => tray.lot == lot and tray.stage is :donor)
+}
+
 // How many of a lot's seedlings are in the grippers.
 pub spec fn Machine.held_count(self, lot: Lot) -> Int {
   if @picked_lot == lot { @grippers.count(held => held is not none) } else { 0 }
+}
+
+// Once all of a lot's trays are released, as many are complete as its good seedlings can fill.
+pub proof fn yield_is_full(machine: Machine, lot: Lot) {
+  require machine.unreleased_count(lot) == 0 and machine.held_count(lot) == 0
+
+  about machine.good_fed(lot)
+  claim machine.released_count(lot, :complete) == machine.good_fed(lot) / lot.cell_count()
+
+  released_trays_hold(machine.trays, lot)
+  released_trays_hold(machine.collected, lot)
+}
+
+// What's not in the complete trays is in the partial ones, each of which is short of a full tray.
+proof fn released_trays_hold(trays: [Tray], lot: Lot) {
+  require every tray in trays { tray.lot != lot or tray.stage is :released(_) }
+
+  spec left_over = good_in(trays, lot) - released_in(trays, lot, :complete) * lot.cell_count()
+  claim 0 <= left_over <= released_in(trays, lot, :partial) * (lot.cell_count() - 1)
+
+  if trays.size > 0 { released_trays_hold(trays[..trays.size - 1], lot) }
 }
 
 pub fn Machine.new(bar: Bar) -> Machine {
@@ -160,7 +204,7 @@ pub spec fn Machine.allows(self, action: Action) -> Bool {
   tray = @trays.get(action.slot) else return false
   match action.job {
     :grade => tray.stage is :ungraded
-    :make_donor(_) => tray.stage is :waiting
+    :make_donor(_) => tray.stage is :waiting and @donor_count(tray.lot) == 0
     :requeue => tray.stage is :donor
     :pick(_) => tray.stage is :donor and not @is_loaded()
     :plant(_) => tray.stage is :waiting and @picked_lot == tray.lot

@@ -108,6 +108,16 @@ pub fn Robot.finish_lot(edit self, lot_name: Name) {
 
 // Does the next thing that there is to do, or returns none if the robot is idle.
 pub fn Robot.step(edit self) -> Event? {
+  // When it's idle, each finished lot has yielded all the complete trays that it can.
+  claim if result is none {
+    every name, lot in @lots {
+      if @policy.finished_lots.has(name) {
+        @machine.unreleased_count(lot) == 0
+          and @machine.released_count(lot, :complete) == @machine.good_fed(lot) / lot.cell_count()
+      }
+    }
+  }
+
   action = try schedule.next_action(@machine, @policy)
   @machine.perform(action)
 }

@@ -34,6 +34,14 @@ pub fn next_action(machine: Machine, policy: Policy) -> Action? {
       or policy.finished_lots.has(tray.lot.name)
   }
 
+  // The robot only rests once every tray is graded, and every tray of a finished lot is released.
+  claim if result is none {
+    every tray in machine.trays {
+      tray.stage is :released(_)
+        or (tray.stage is not :ungraded and not policy.finished_lots.has(tray.lot.name))
+    }
+  }
+
   if machine.is_loaded() { return next_stop(machine) }
   if machine.trays.find_where(tray => tray.is_done()) is some(slot) {
     return Action { slot, job: :release }
@@ -68,7 +76,10 @@ fn next_stop(machine: Machine) -> Action {
 // The fullest tray is filled first, and the sparsest gives.
 fn next_for_lot(machine: Machine, policy: Policy, lot: Lot) -> Action? {
   proved require not machine.is_loaded()
-  claim if result is some(action) { machine.allows(action) }
+  claim if result is some(action) { machine.allows(action) and action.job is not :release }
+  claim if policy.finished_lots.has(lot.name) and bench_count(machine, lot) > 1 {
+    result is not none
+  }
 
   waiting = waiting_slots(machine, lot)
   target = machine.trays[try waiting.first()]
@@ -112,6 +123,8 @@ fn waiting_slots(machine: Machine, lot: Lot) -> List<Int> {
   claim every slot in result {
     machine.trays.get(slot) is some(tray) and tray.stage is :waiting and tray.lot == lot
   }
+
+  claim result.size == machine.trays.count(tray => tray.stage is :waiting and tray.lot == lot)
 
   var slots = List<Int>()
   for slot, tray in machine.trays {

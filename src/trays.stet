@@ -29,6 +29,7 @@ pub type Tray {
   claim @stage is :ungraded or every cell in @cells {
     if cell is some(seedling) { @lot.accepts(seedling) }
   }
+  claim @stage is :ungraded or @seedling_count == @good_count()
   claim every seedling in @discards { not @lot.accepts(seedling) }
 
   // A complete tray has a good seedling in every cell, and an empty one has none at all.
@@ -90,6 +91,11 @@ pub spec fn Tray.copies_of(self, seedling: Seedling) -> Int {
   @cells.count(cell => cell == seedling) + @discards.count(discard => discard == seedling)
 }
 
+// How many of its seedlings meet the grade, whether or not they've been graded yet.
+pub spec fn Tray.good_count(self) -> Int {
+  @cells.count(cell => cell is some(seedling) and @lot.accepts(seedling))
+}
+
 pub fn Tray.gap_count(self) -> Int { @cells.size - @seedling_count }
 
 pub fn Tray.is_on_bench(self) -> Bool { @stage is :waiting | :donor }
@@ -104,6 +110,7 @@ pub fn Tray.grade(edit self) {
   proved require @stage is :ungraded
   claim every seedling: Seedling { @copies_of(seedling) == old @copies_of(seedling) }
   claim @seedling_count + @discards.size == old @seedling_count + old @discards.size
+  claim @good_count() == old @good_count()
 
   for at in 0..@cells.size {
     if @cells[at] is some(seedling) and @lot.defect_of(seedling.reading) is not none {
