@@ -21,6 +21,15 @@ pub fn Bar.cell_under(self, gripper: Int, position: Position, lot: Lot) -> Int? 
   require 0 <= gripper < @grippers
   claim if result is some(cell) { 0 <= cell < lot.cell_count() }
 
+  // A gripper that overhangs one row never reaches into the next.
+  claim if result is some(cell) {
+    cell / lot.columns == position.row
+      and cell % lot.columns == position.column + gripper * @spacing
+  }
+
+  claim (result is not none)
+    == (position.row < lot.rows and 0 <= position.column + gripper * @spacing < lot.columns)
+
   column = position.column + gripper * @spacing
   if position.row >= lot.rows or column < 0 or column >= lot.columns { return none }
   position.row * lot.columns + column

@@ -58,6 +58,12 @@ pub type Machine {
     copies_in(@fed, seedling) <= Int(seedling.origin.tray <= @trays_fed)
   }
 
+  // Trays are kept in the order of their numbers, so no two share one.
+  claim every slot, tray in @trays {
+    1 <= tray.number <= @trays_fed
+      and every later in slot + 1..@trays.size { tray.number < @trays[later].number }
+  }
+
   // A lot has one donor at a time.
   claim every lot: Lot { @donor_count(lot) <= 1 }
 
@@ -83,6 +89,7 @@ pub type Machine {
   claim @trays_fed == @fed.size
   claim @seedlings_fed == @fed.sum(tray => tray.seedling_count)
   claim @seedlings_collected == @collected.sum(tray => tray.seedling_count)
+  claim @discards_collected == @collected.sum(tray => tray.discards.size)
   claim @seedlings_fed
     == @trays.sum(tray => tray.seedling_count)
       + @trays.sum(tray => tray.discards.size)
@@ -174,7 +181,13 @@ pub fn Machine.feed(edit self, lot: Lot, readings: [Reading?]) -> Int {
 // Removes the released tray that was fed in first.
 pub fn Machine.collect(edit self) -> Tray? {
   claim (result is not none) == (old @trays).any(tray => tray.stage is :released(_))
-  claim if result is some(tray) { tray.stage is :released(_) }
+  claim if result is some(tray) { tray.stage is :released(_) and (old @trays).has(tray) }
+  claim if result is some(tray) {
+    every other in @trays {
+      other.stage is not :released(_) or tray.number < other.number
+    }
+  }
+
   claim @collected == if result is some(tray) { old @collected + [tray] } else { old @collected }
 
   slot = try @trays.find_where(tray => tray.stage is :released(_))
@@ -190,6 +203,10 @@ pub data Totals { fed: Int, in_trays: Int, in_grippers: Int, discarded: Int, col
 
 pub fn Machine.totals(self) -> Totals {
   claim result.fed == result.in_trays + result.in_grippers + result.discarded + result.collected
+  claim result.fed == @fed.sum(tray => tray.cells.count(cell => cell is not none))
+  claim result.in_trays == @trays.sum(tray => tray.cells.count(cell => cell is not none))
+  claim result.in_grippers == @grippers.count(held => held is not none)
+  claim result.discarded == (@trays + @collected).sum(tray => tray.discards.size)
 
   Totals {
     fed: @seedlings_fed,

@@ -23,6 +23,9 @@ pub type Robot {
     @machine.released_count(lot, :partial) == 0 or @policy.finished_lots.has(lot.name)
   }
 
+  // No command swaps in a new machine, which would forget the seedlings and reuse trays' numbers.
+  claim every method { @machine.trays_fed >= old @machine.trays_fed }
+
   // A lot is never changed or reopened.
   claim every method {
     every name, lot in old @lots { @lots.get(name) == lot }
@@ -108,6 +111,10 @@ pub fn Robot.finish_lot(edit self, lot_name: Name) {
 
 // Does the next thing that there is to do, or returns none if the robot is idle.
 pub fn Robot.step(edit self) -> Event? {
+  claim if result is none {
+    every held in @machine.grippers { held is none }
+  }
+
   // When it's idle, each finished lot has yielded all the complete trays that it can.
   claim if result is none {
     every name, lot in @lots {
@@ -125,5 +132,8 @@ pub fn Robot.step(edit self) -> Event? {
 pub fn Robot.collect(edit self) -> Tray? { @machine.collect() }
 
 pub fn Robot.tray(self, number: Int) -> read Tray {
+  claim succeeds == @machine.trays.any(tray => tray.number == number)
+  claim if succeeds { result.number == number and @machine.trays.has(result) }
+
   @machine.trays.first_where(tray => tray.number == number) else fail Refusal.no_such_tray
 }
