@@ -36,4 +36,4 @@ SPEC.md is a brief, so these were decided without the owner.
 - A lot can't be changed, reopened or declared again. Finishing it twice is harmless.
 - A tray's number is never used again on its connection, and a refused tray takes none.
 - Once a tray is collected, the robot keeps only its totals.
-- A blank line is ignored, and gets no reply. A line has 30 seconds to arrive once it has begun.
+- A blank line is ignored, and gets no reply.

@@ -71,8 +71,8 @@ A map begins with `TRAY number lot stage seedlings/cells`. The stage is `ungrade
 column 1. The `DISCARD` lines record what was blown out of this tray.
 
 src/refusal.stet lists the `ERR` codes. A refused command changes nothing, but `unknown_command`
-closes the connection. So does `BYE`, which is followed by `busy`, `idle` (after an hour),
-`line_too_long` or `shutting_down`.
+closes the connection. So does `BYE`, which is followed by `busy`, `idle` (after an hour, or if a
+line takes over 30 seconds to arrive), `line_too_long` or `shutting_down`.
 
 A robot takes 1,000 lots, and holds 100 uncollected trays of up to 32 by 32 cells. It has up to 16
 grippers, which span at most 32 columns. A name is up to 32 letters, digits, hyphens and

@@ -68,6 +68,16 @@ test "a robot has room for a hundred trays" with scenarios {
   })
 }
 
+test "a released tray takes up room until it's collected" with scenarios {
+  with_server(() => {
+    _ = send("LOT P27 pine 300 1 1\n{List.filled(100, "TRAY P27 pine:420").join("\n")}")
+    expect send("RUN").count(line => line.starts_with("RELEASE")) == 100
+    expect refusal_of("TRAY P27 pine:420") == "too_many_trays"
+    expect send("COLLECT").first() == "TRAY 1 P27 complete 1/1"
+    expect send("TRAY P27 pine:420") == ["OK 101"]
+  })
+}
+
 test "grading blows out weak seedlings and other species, and records why" with scenarios {
   with_server(() => {
     expect send("LOT P27 pine 300 2 3") == ["OK"]
@@ -190,6 +200,42 @@ test "each connection has a robot of its own" with scenarios {
 
     close("client-0")
     expect send(lot, "client-0") == ["OK"]
+  })
+}
+
+// Returns all the replies to a session whose lot has the same name, whatever its species.
+fn session(species: Str, connection: Str) -> List<Text> {
+  commands = [
+    "LOT P27 # 1 2 3",
+    "TRAY P27 #:1 . #:2 / . #:3 .",
+    "TRAY P27 . #:4 #:5 / #:6 . #:0",
+    "TRAY P27 #:7 #:8 . / . #:9 #:10",
+    "FINISH P27\nRUN",
+    "STATUS\nCOLLECT\nCOLLECT\nCOLLECT",
+  ]
+  commands.flat_map(command => send(command.replace("#", species), connection))
+}
+
+test "clients that run at the same time get the replies that they would alone" with scenarios {
+  with_server(() => {
+    species = ["pine", "fir", "birch"]
+    alone = species.map(name => session(name, "{name}-alone"))
+    expect alone.all(replies => replies.has("RELEASE 3 complete"))
+    expect simulate(only: [], () => tasks.map(species, name => session(name, name))) == alone
+  })
+}
+
+test "a line has 30 seconds to arrive, and none of it runs if it's late" with scenarios {
+  with_server(() => {
+    expect write_bytes("client", "LOT P27 pine", 1s).bytes().is_empty()
+    wait(27s)
+    expect send(" 300 1 1") == ["OK"]
+
+    // More of the line doesn't buy more time.
+    expect write_bytes("client", "TRAY P27", 20s).bytes().is_empty()
+    late = write_bytes("client", " pine:4", 12s)
+    expect late.is_closed()
+    expect late.bytes().utf8_lossy() == "BYE idle\n"
   })
 }
 
