@@ -1,6 +1,7 @@
 // The simulated hardware, which holds every seedling from when it's fed in until it's collected.
 import ./bar { Bar, Pick, Position }
 import ./lots { Lot, Reading, Seedling }
+import ./progress
 import ./trays { Outcome, Tray }
 
 pub type Job =
@@ -241,6 +242,14 @@ pub fn Machine.perform(edit self, action: Action) -> Event {
         + Int(action.job is :release and tray.lot == lot and not tray.is_done())
   }
 
+  // A useful action leaves less to do for its own lot, and no more for any other.
+  claim if progress.is_useful(old self, action) {
+    every lot: Lot {
+      progress.work_left(self, lot) + Int(lot == @trays[action.slot].lot)
+        <= progress.work_left(old self, lot)
+    }
+  }
+
   slot = action.slot
   var event = Event { action }
   match action.job {
@@ -257,6 +266,9 @@ pub fn Machine.perform(edit self, action: Action) -> Event {
 
 fn Machine.pick(edit self, slot: Int, pick: Pick) -> List<Transfer> {
   proved require @allows(Action { slot, job: :pick(pick) })
+  claim @is_loaded() and @picked_lot == @trays[slot].lot
+  claim @trays == (old @trays).with_item_at(slot, @trays[slot])
+  claim @trays[slot].stage is :donor and @trays[slot].lot == (old @trays)[slot].lot
 
   lot = @trays[slot].lot
   @picked_lot = lot
@@ -271,12 +283,16 @@ fn Machine.pick(edit self, slot: Int, pick: Pick) -> List<Transfer> {
     }
   }
 
+  if transfers.is_empty() { panic("a pick takes at least one seedling") }
   transfers
 }
 
 // Each loaded gripper that's over a gap opens, and the others keep hold.
 fn Machine.plant(edit self, slot: Int, position: Position) -> List<Transfer> {
   proved require @allows(Action { slot, job: :plant(position) })
+  claim @trays[slot].gap_count() < (old @trays)[slot].gap_count()
+  claim @trays == (old @trays).with_item_at(slot, @trays[slot])
+  claim @trays[slot].stage is :waiting and @trays[slot].lot == (old @trays)[slot].lot
 
   lot = @trays[slot].lot
   var transfers = List<Transfer>()
@@ -288,6 +304,7 @@ fn Machine.plant(edit self, slot: Int, position: Position) -> List<Transfer> {
     }
   }
 
+  if transfers.is_empty() { panic("a stop plants at least one seedling") }
   transfers
 }
 

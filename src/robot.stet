@@ -2,6 +2,7 @@
 import ./bar { Bar }
 import ./lots { Lot, Name, Reading }
 import ./machine { Event, Machine }
+import ./progress
 import ./refusal { Refusal }
 import ./schedule { Percent, Policy }
 import ./trays { Tray }
@@ -109,6 +110,10 @@ pub fn Robot.finish_lot(edit self, lot_name: Name) {
   @policy.finished_lots.add(lot_name)
 }
 
+spec fn Robot.work_left(self) -> Int {
+  @lots.values().sum(lot => progress.work_left(@machine, lot))
+}
+
 // Does the next thing that there is to do, or returns none if the robot is idle.
 pub fn Robot.step(edit self) -> Event? {
   claim if result is none {
@@ -124,6 +129,9 @@ pub fn Robot.step(edit self) -> Event? {
       }
     }
   }
+
+  // It can't go on forever, since the work that's left is never negative.
+  claim if result is not none { 0 <= @work_left() < old @work_left() }
 
   action = try schedule.next_action(@machine, @policy)
   @machine.perform(action)

@@ -3,6 +3,7 @@
 import ./lots { Lot, Name }
 import ./machine { Action, DonorReason, Machine }
 import ./planner
+import ./progress
 import ./trays { Tray }
 
 // With this many trays on the bench, a lot stops waiting for better ones to arrive.
@@ -21,7 +22,9 @@ fn Policy.is_sparse(self, tray: Tray) -> Bool {
 
 // Returns none if there's nothing to do.
 pub fn next_action(machine: Machine, policy: Policy) -> Action? {
-  claim if result is some(action) { machine.allows(action) }
+  claim if result is some(action) {
+    machine.allows(action) and progress.is_useful(machine, action)
+  }
 
   // The robot never rests with a seedling in its grippers.
   claim if machine.is_loaded() { result is some(action) and action.job is :plant(_) }
@@ -66,6 +69,7 @@ pub fn next_action(machine: Machine, policy: Policy) -> Action? {
 
 fn next_stop(machine: Machine) -> Action {
   claim machine.allows(result) and result.job is :plant(_)
+  claim progress.is_useful(machine, result)
 
   lot = machine.picked_lot else panic("a load comes from a pick")
   slot = waiting_slots(machine, lot).first() else panic("a pick takes no more than can be planted")
@@ -77,6 +81,7 @@ fn next_stop(machine: Machine) -> Action {
 fn next_for_lot(machine: Machine, policy: Policy, lot: Lot) -> Action? {
   proved require not machine.is_loaded()
   claim if result is some(action) { machine.allows(action) and action.job is not :release }
+  claim if result is some(action) { progress.is_useful(machine, action) }
   claim if policy.finished_lots.has(lot.name) and bench_count(machine, lot) > 1 {
     result is not none
   }
@@ -125,9 +130,21 @@ fn waiting_slots(machine: Machine, lot: Lot) -> List<Int> {
   }
 
   claim result.size == machine.trays.count(tray => tray.stage is :waiting and tray.lot == lot)
+  claim every slot, tray in machine.trays {
+    if tray.stage is :waiting and tray.lot == lot { result.has(slot) }
+  }
+
+  claim every at in 1..result.size {
+    result[0] != result[at]
+      and machine.trays[result[0]].gap_count() <= machine.trays[result[at]].gap_count()
+  }
 
   var slots = List<Int>()
   for slot, tray in machine.trays {
+    invariant every at, earlier in slots {
+      earlier < slot and every later in at + 1..slots.size { earlier != slots[later] }
+    }
+
     if tray.stage is :waiting and tray.lot == lot { slots.push(slot) }
   }
 
