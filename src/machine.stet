@@ -139,7 +139,7 @@ pub proof fn yield_is_full(machine: Machine, lot: Lot) {
   claim machine.released_count(lot, :complete) == machine.good_fed(lot) / lot.cell_count()
 
   released_trays_hold(machine.trays, lot)
-  released_trays_hold(machine.collected, lot)
+  released_trays_hold(machine.collected, lot)  // Collected trays count toward the yield too.
 }
 
 // What's not in the complete trays is in the partial ones, each of which is short of a full tray.
@@ -242,12 +242,8 @@ pub fn Machine.perform(edit self, action: Action) -> Event {
         + Int(action.job is :release and tray.lot == lot and not tray.is_done())
   }
 
-  // A useful action leaves less to do for its own lot, and no more for any other.
   claim if progress.is_useful(old self, action) {
-    every lot: Lot {
-      progress.work_left(self, lot) + Int(lot == @trays[action.slot].lot)
-        <= progress.work_left(old self, lot)
-    }
+    progress.is_made(old self, self, (old @trays)[action.slot].lot)
   }
 
   slot = action.slot
@@ -269,6 +265,7 @@ fn Machine.pick(edit self, slot: Int, pick: Pick) -> List<Transfer> {
   claim @is_loaded() and @picked_lot == @trays[slot].lot
   claim @trays == (old @trays).with_item_at(slot, @trays[slot])
   claim @trays[slot].stage is :donor and @trays[slot].lot == (old @trays)[slot].lot
+  claim progress.is_made(old self, self, (old @trays)[slot].lot)
 
   lot = @trays[slot].lot
   @picked_lot = lot
@@ -284,6 +281,9 @@ fn Machine.pick(edit self, slot: Int, pick: Pick) -> List<Transfer> {
   }
 
   if transfers.is_empty() { panic("a pick takes at least one seedling") }
+
+  // The progress is that this lot, and no other, now has a load.
+  prove every each_lot: Lot { (@held_count(each_lot) > 0) == (each_lot == lot) }
   transfers
 }
 
@@ -293,10 +293,15 @@ fn Machine.plant(edit self, slot: Int, position: Position) -> List<Transfer> {
   claim @trays[slot].gap_count() < (old @trays)[slot].gap_count()
   claim @trays == (old @trays).with_item_at(slot, @trays[slot])
   claim @trays[slot].stage is :waiting and @trays[slot].lot == (old @trays)[slot].lot
+  claim if progress.is_useful(old self, Action { slot, job: :plant(position) }) {
+    progress.is_made(old self, self, (old @trays)[slot].lot)
+  }
 
   lot = @trays[slot].lot
   var transfers = List<Transfer>()
   for gripper in 0..@bar.grippers {
+    invariant @trays[slot].gap_count() + transfers.size == (old @trays)[slot].gap_count()
+
     cell = @bar.cell_under(gripper, position, lot) else continue
     if @grippers[gripper] is not none and @trays[slot].cells[cell] is none {
       @open_gripper(gripper, slot, cell)

@@ -17,6 +17,13 @@ pub spec fn work_left(machine: Machine, lot: Lot) -> Int {
   (gradings_and_releases * (most_gaps + 2) + fewest_gaps(machine.trays, lot)) * 3 + before_a_stop
 }
 
+// Whether there's less to do for this lot than there was, and no more for any other.
+pub spec fn is_made(before: Machine, after: Machine, lot: Lot) -> Bool {
+  every each_lot: Lot {
+    work_left(after, each_lot) + Int(each_lot == lot) <= work_left(before, each_lot)
+  }
+}
+
 // In any of the lot's waiting trays. If it has none, that's more gaps than a tray can have.
 spec fn fewest_gaps(trays: [Tray], lot: Lot) -> Int {
   claim 0 <= result <= most_gaps + 1

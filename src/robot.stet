@@ -137,7 +137,17 @@ pub fn Robot.step(edit self) -> Event? {
   @machine.perform(action)
 }
 
-pub fn Robot.collect(edit self) -> Tray? { @machine.collect() }
+pub fn Robot.collect(edit self) -> Tray? {
+  // The only tray that leaves is the one that the client is given.
+  claim (result is not none) == (old @machine.trays).any(tray => tray.stage is :released(_))
+  claim if result is some(tray) {
+    (old @machine.trays).has(tray) and not @machine.trays.has(tray)
+  }
+
+  claim @machine.trays.size == old @machine.trays.size - Int(result is not none)
+
+  @machine.collect()
+}
 
 pub fn Robot.tray(self, number: Int) -> read Tray {
   claim succeeds == @machine.trays.any(tray => tray.number == number)
