@@ -100,21 +100,45 @@ So a trip doesn't always have the fewest stops possible. Leaving other seedlings
 a stop differently, can sometimes save one. Nor does the robot plan beyond that trip.
 
 ## What's proved
-These hold for the simulated machine, whatever is fed in and whichever moves are chosen.
+The proofs begin with a command that has been parsed, and end before its reply is written.
+
+**Seedlings.** These hold whatever is fed in, and whichever moves are chosen.
 - Every seedling that was fed in is in exactly one place: a tray's cell, a gripper or a tray's
   discards. It keeps its lot, species, leaf area and origin, and only leaves in a collected tray.
 - Nothing is planted into an occupied cell.
 - A tray only holds seedlings of its own lot, and the grippers hold one lot at a time.
 - A tray leaves as complete only if every cell has a seedling that meets the grade.
 - A seedling that meets the grade is never discarded.
+- The totals are true counts, and add up to the number fed in.
 
-It's also proved that the totals add up to the number fed in, that the robot never goes idle with a
-loaded gripper, and that it only releases a partly filled tray once its lot is finished.
+**Commands.**
+- A tray is accepted exactly when its lot is declared and unfinished, it has that lot's rows and
+  columns, and the robot holds fewer than 100. It gets the next number and the lot that was named.
+  Each cell holds what was described at that row and column, and is its seedling's origin.
+- A lot is never changed or reopened, and no two lots share a name.
+- `COLLECT` takes the released tray with the lowest number, if there is one, and no other.
+- A `SETUP`, `LOT`, `TRAY` or `FINISH` that the robot refuses changes nothing.
 
-## What's only tested or checked
-- That the robot gets its work done is tested: a run ends, and a finished lot yields as many
-  complete trays as its good seedlings can fill. So are its choices of donors, picks and stops.
-- Reading commands, writing replies and the bar's geometry are tested. src/audit.tests replays the
-  actions of random sessions from their text, and checks each collected map and status against them.
-- That a gripper only closes on a seedling, and that a load has a tray to go to, are checked on every
-  trip. A bug there would end that connection.
+**Getting the work done.** These hold unless one of the checks below ends the connection.
+- A run can't go on taking actions forever. src/progress.stet says why.
+- When the robot is idle, its grippers are empty and every tray of a finished lot has been released.
+  Each finished lot has then yielded as many complete trays as its good seedlings can fill.
+- A tray only leaves as partial if its lot is finished and it's the last of that lot to be released.
+  So a lot has at most one, and it's neither full nor empty.
+
+## What's checked as it runs
+Nothing is proved of the planner, which chooses the picks and stops. So every trip is checked: a
+gripper only closes on a seedling, a load has a tray with gaps to go to, and each pick and each stop
+moves at least one seedling. A bug there would end that connection.
+
+## What's only tested
+- That those checks never fail, and that the planner always comes to an answer.
+- Which pick and which stops are chosen. Random trips are compared with those of a slow, plain
+  planner, in src/plain_planner.tests.
+- Which lot, donor and tray come next, and when the robot waits. src/audit.tests runs random
+  sessions, with up to 32 rows or 32 columns, and one with trays of the largest size. Every action has
+  to be the one that src/plain_schedule.tests and the plain planner choose.
+- Reading commands and writing replies, including the rows, columns and origins that a map prints.
+  The audit replays the actions from their text, and checks each collected map and status by them.
+- Connections: that each has its own robot, the limits on time and on a line's length, and shutting
+  down. `BYE busy` has no test. The time and memory given above were measured by hand.
