@@ -78,6 +78,20 @@ test "a released tray takes up room until it's collected" with scenarios {
   })
 }
 
+test "a full robot doesn't wait for a sparse tray that it has no room for" with scenarios {
+  with_server(() => {
+    _ = send(List.filled_by(34, i => "LOT L{i} pine 300 1 4").join("\n"))
+
+    // No lot has more than three trays, and none of those is sparse.
+    trays = List.filled_by(100, i => "TRAY L{i / 3} pine:420 pine:420 pine:420 .")
+    expect send(trays.join("\n")).last() == "OK 100"
+    expect send("RUN").filter(line => not line.starts_with("GRADE"))
+      == ["DONOR 2 crowded", "PICK 2 g4=r1c1", "PLANT 1 g4=r1c4", "RELEASE 1 complete", "OK idle"]
+    expect send("COLLECT").first() == "TRAY 1 L0 complete 4/4"
+    expect send("TRAY L33 pine:420 . . .") == ["OK 101"]
+  })
+}
+
 test "grading blows out weak seedlings and other species, and records why" with scenarios {
   with_server(() => {
     expect send("LOT P27 pine 300 2 3") == ["OK"]
