@@ -130,6 +130,14 @@ pub fn Robot.step(edit self) -> Event? {
     }
   }
 
+  // It doesn't jam. When it's idle, the client can feed a tray or collect one, unless there's no
+  // tray that another could fill.
+  claim if result is none {
+    @machine.trays.size < 100
+      or @machine.trays.any(tray => tray.stage is :released(_))
+      or every tray in @machine.trays { @machine.unreleased_count(tray.lot) == 1 }
+  }
+
   // It can't go on forever, since the work that's left is never negative.
   claim if result is not none { 0 <= @work_left() < old @work_left() }
 
