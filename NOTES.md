@@ -23,6 +23,7 @@ SPEC.md is a brief, so these were decided without the owner.
 5. A seedling that meets the grade is never thrown away.
 6. A tray's map gives the true origin of every seedling that was moved.
 7. A finished lot yields as many complete trays as its good seedlings can fill.
+8. The robot never waits for a tray that it has no room for, if it could release one by going on.
 
 ## Other rules
 - A trip is finished before anything else. Then full and empty trays are released, then new trays

@@ -81,9 +81,10 @@ underscores, and a line up to 64 KB. The largest `RUN` takes about 2 seconds and
 ## How the robot decides
 **Trays.** Within a lot, it fills the fullest tray first. When it needs a donor, it takes the
 sparsest tray, if that's sparse. Otherwise it waits for a sparse one to arrive, and it doesn't fill a
-tray that's sparse itself. It doesn't wait while the lot is crowded, with four or more graded trays
-unreleased, or once it's finished. Then it fills the fullest, and takes the sparsest if it needs a
-donor, however full each is.
+tray that's sparse itself. It doesn't wait while the lot is crowded, or once it's finished. Then it
+fills the fullest, and takes the sparsest if it needs a donor, however full each is. A lot is crowded
+while it has four or more graded trays unreleased. Every lot is while the robot has 100 of those,
+since no other tray can arrive.
 
 A tray stays the donor, even if a sparser one arrives, until it's released or it's fuller than the
 tray that it would fill. Only a finished lot's last tray leaves as partial.
@@ -123,6 +124,8 @@ The proofs begin with a command that has been parsed, and end before its reply i
 - A run can't go on taking actions forever. src/progress.stet says why.
 - When the robot is idle, its grippers are empty and every tray of a finished lot has been released.
   Each finished lot has then yielded as many complete trays as its good seedlings can fill.
+- When the robot is idle, it has room for a tray or has one to collect, unless its 100 trays are all
+  of different lots.
 - A tray only leaves as partial if its lot is finished and it's the last of that lot to be released.
   So a lot has at most one, and it's neither full nor empty.
 
@@ -136,8 +139,9 @@ moves at least one seedling. A bug there would end that connection.
 - Which pick and which stops are chosen. Random trips are compared with those of a slow, plain
   planner, in src/plain_planner.tests.
 - Which lot, donor and tray come next, and when the robot waits. src/audit.tests runs random
-  sessions, with up to 32 rows or 32 columns, and one with trays of the largest size. Every action has
-  to be the one that src/plain_schedule.tests and the plain planner choose.
+  sessions, with up to 32 rows or 32 columns, some that fill the robot, and one with trays of the
+  largest size. Every action has to be the one that src/plain_schedule.tests and the plain planner
+  choose.
 - Reading commands and writing replies, including the rows, columns and origins that a map prints.
   The audit replays the actions from their text, and checks each collected map and status by them.
 - Connections: that each has its own robot, the limits on time and on a line's length, and shutting

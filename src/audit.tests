@@ -262,7 +262,7 @@ fn Shift.work(edit self, edit rng: random.Rng, commands: Int) {
   for _ in 0..commands {
     lot = @lots[rng.below(@lots.size)]
     match rng.below(40) {
-      0..=17 => if not @auditor.schedule.finished.has(lot.name) {
+      0..=17 => if @auditor.trays.size < 100 and not @auditor.schedule.finished.has(lot.name) {
         @feed(lot, random_tray(edit rng, lot))
       }
       18..=34 => _ = @run(max_steps: rng.below(20))
@@ -310,6 +310,24 @@ test "so does a shift of tall trays" (bar: Bar, sparse_percent: Percent, seed: u
   var rng = random.new(seed)
   tall = pine_lot("tall", rows: 4 + rng.below(29), columns: 1 + rng.below(4))
   var shift = Shift(bar, sparse_percent, [tall, pine_lot("tallest", rows: 32, columns: 2)])
+  shift.work(edit rng, commands: 20)
+  shift.close()
+}
+
+test "so does a shift that fills the robot" (sparse_percent: Percent, seed: u32) {
+  set_time_limit(120s)
+  var rng = random.new(seed)
+  lots = List.filled_by(50, i => pine_lot("L{i}", rows: 1, columns: 8))
+  var shift = Shift(Bar { grippers: 4, spacing: 1 }, sparse_percent, lots)
+
+  // With two trays each, no lot is crowded by itself. Grading leaves none of them full or empty.
+  for lot in lots + lots {
+    good = 1 + rng.below(7)
+    shift.feed(lot, " pine:300".repeat(good) + " .".repeat(8 - good))
+  }
+
+  expect shift.run(max_steps: 5_000)
+  expect not shift.auditor.released_numbers().is_empty()
   shift.work(edit rng, commands: 20)
   shift.close()
 }

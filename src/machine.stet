@@ -4,6 +4,8 @@ import ./lots { Lot, Reading, Seedling }
 import ./progress
 import ./trays { Outcome, Tray }
 
+pub const max_trays = 100  // In the machine at one time.
+
 pub type Job =
   | grade
   | make_donor(DonorReason)
@@ -14,7 +16,7 @@ pub type Job =
 
 pub type DonorReason =
   | sparse
-  | crowded    // Too many of the lot's trays are waiting for a sparse one.
+  | crowded    // Too many trays are waiting, in the lot or in the whole machine.
   | finishing  // No more trays of the lot are coming.
 
 // A job, and the position in `Machine.trays` of the tray that it's done to.

@@ -85,8 +85,10 @@ test "a full robot doesn't wait for a sparse tray that it has no room for" with 
     // No lot has more than three trays, and none of those is sparse.
     trays = List.filled_by(100, i => "TRAY L{i / 3} pine:420 pine:420 pine:420 .")
     expect send(trays.join("\n")).last() == "OK 100"
-    expect send("RUN").filter(line => not line.starts_with("GRADE"))
-      == ["DONOR 2 crowded", "PICK 2 g4=r1c1", "PLANT 1 g4=r1c4", "RELEASE 1 complete", "OK idle"]
+    expect send("RUN").filter(line => not line.starts_with("GRADE")) == [
+      "DONOR 2 crowded", "PICK 2 g4=r1c1", "PLANT 1 g4=r1c4", "RELEASE 1 complete",
+      "PICK 2 g4=r1c2", "PLANT 3 g4=r1c4", "RELEASE 3 complete", "OK idle",
+    ]
     expect send("COLLECT").first() == "TRAY 1 L0 complete 4/4"
     expect send("TRAY L33 pine:420 . . .") == ["OK 101"]
   })

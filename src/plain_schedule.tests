@@ -22,21 +22,21 @@ pub fn PlainSchedule.decide(self, trays: [ListedTray]) -> Decision? {
   }
 
   for tray in bench {
-    if @decide_for_lot(bench.filter(other => other.lot == tray.lot)) is some(decision) {
-      return decision
-    }
+    same_lot = bench.filter(other => other.lot == tray.lot)
+    is_crowded = same_lot.size >= 4 or bench.size == 100
+    if @decide_for_lot(same_lot, is_crowded) is some(decision) { return decision }
   }
 
   none
 }
 
-fn PlainSchedule.decide_for_lot(self, bench: [ListedTray]) -> Decision? {
+fn PlainSchedule.decide_for_lot(self, bench: [ListedTray], is_crowded: Bool) -> Decision? {
   is_finished = @finished.has(bench[0].lot)
   if is_finished and bench is [last] { return Decision { words: "RELEASE {last.number} partial" } }
 
   waiting = bench.filter(tray => tray.stage == "waiting")
   fullest = try waiting.min_by(tray => (-tray.seedlings, tray.number))
-  may_wait = not is_finished and bench.size < 4
+  may_wait = not is_finished and not is_crowded
   is_held_back = may_wait and @is_sparse(fullest)
 
   if bench.first_where(tray => tray.stage == "donor") is some(donor) {

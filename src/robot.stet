@@ -1,14 +1,13 @@
 // One client's robot, and the commands that change it. A refused command changes nothing.
 import ./bar { Bar }
 import ./lots { Lot, Name, Reading }
-import ./machine { Event, Machine }
+import ./machine { Event, Machine, max_trays }
 import ./progress
 import ./refusal { Refusal }
 import ./schedule { Percent, Policy }
 import ./trays { Tray }
 
 const max_lots = 1_000
-const max_trays = 100  // In the machine at one time.
 
 pub type Robot {
   pub readonly machine: Machine = Machine(Bar { grippers: 4, spacing: 1 }),

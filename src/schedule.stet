@@ -1,7 +1,7 @@
 // Decides what the machine does next. The choice depends only on how things stand now, so a client
 // can feed or collect trays between any two actions.
 import ./lots { Lot, Name }
-import ./machine { Action, DonorReason, Machine }
+import ./machine { Action, DonorReason, Machine, max_trays }
 import ./planner
 import ./progress
 import ./trays { Tray }
@@ -45,6 +45,11 @@ pub fn next_action(machine: Machine, policy: Policy) -> Action? {
     }
   }
 
+  // With a full bench, it only rests if no tray has another of its lot to fill.
+  claim if result is none and is_bench_full(machine) {
+    every tray in machine.trays { bench_count(machine, tray.lot) == 1 }
+  }
+
   if machine.is_loaded() { return next_stop(machine) }
   if machine.trays.find_where(tray => tray.is_done()) is some(slot) {
     return Action { slot, job: :release }
@@ -82,8 +87,8 @@ fn next_for_lot(machine: Machine, policy: Policy, lot: Lot) -> Action? {
   proved require not machine.is_loaded()
   claim if result is some(action) { machine.allows(action) and action.job is not :release }
   claim if result is some(action) { progress.is_useful(machine, action) }
-  claim if policy.finished_lots.has(lot.name) and bench_count(machine, lot) > 1 {
-    result is not none
+  claim if policy.finished_lots.has(lot.name) or is_bench_full(machine) {
+    result is not none or bench_count(machine, lot) <= 1
   }
 
   waiting = waiting_slots(machine, lot)
@@ -116,7 +121,12 @@ fn next_for_lot(machine: Machine, policy: Policy, lot: Lot) -> Action? {
 
 fn reason_not_to_wait(machine: Machine, policy: Policy, lot: Lot) -> DonorReason? {
   if policy.finished_lots.has(lot.name) { return :finishing }
-  if bench_count(machine, lot) >= crowded_at { :crowded } else { none }
+  if bench_count(machine, lot) >= crowded_at or is_bench_full(machine) { :crowded } else { none }
+}
+
+// Whether no tray can arrive until one is released, even if the client collects all that it can.
+fn is_bench_full(machine: Machine) -> Bool {
+  machine.trays.size >= max_trays and machine.trays.all(tray => tray.is_on_bench())
 }
 
 fn bench_count(machine: Machine, lot: Lot) -> Int {
