@@ -286,6 +286,21 @@ test "a client that's silent for an hour is told why it's dropped" with scenario
   })
 }
 
+// The scene's network holds 64 KB of replies that haven't been read, and 100 of these maps are
+// more.
+const wide_tray = "LOT P27 pine 300 1 32\nTRAY P27{" pine:80".repeat(32)}\nRUN"
+
+test "a client that pauses in the middle of a long reply keeps its robot" with scenarios {
+  with_server(() => {
+    _ = send(wide_tray)
+    map = send("MAP 1")
+    first = write_bytes("client", "MAP 1\n".repeat(200), 0s).bytes()
+    wait(2m)
+    expect first.utf8_lossy() + receive() == "{map.join("\n")}\n".repeat(200)
+    expect send("MAP 1") == map
+  })
+}
+
 test "a shutdown doesn't wait for an idle client" with scenarios {
   with_server(() => {
     expect send("LOT P27 pine 300 2 4") == ["OK"]
