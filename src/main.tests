@@ -301,6 +301,26 @@ test "a client that pauses in the middle of a long reply keeps its robot" with s
   })
 }
 
+// Its RUN has a reply of over 64 KB.
+fn long_shift() -> List<Text> {
+  tray = "TRAY P27 {List.filled(32, "pine:420 . ".repeat(16)).join("/ ")}"
+  setup = "SETUP 1 1 50\nLOT P27 pine 300 32 32\n{"{tray}\n".repeat(10)}FINISH P27\n"
+  ["\n", setup, "RUN\n", "COLLECT\n".repeat(10), "STATUS\n"]
+}
+
+test "a pause of under an hour changes no reply, whatever is unread" with scenarios {
+  with_server(() => {
+    parts = long_shift()
+    unpaused = write_bytes("steady", parts.join(""), 1s).bytes().utf8_lossy()
+    expect unpaused.ends_with(" collected=5120\nOK\n")
+
+    sent = each(1..=parts.size)
+    expect write_bytes("client", parts[..sent].join(""), 0s).bytes().is_empty()
+    wait(each(45s, 59m), jumps: 2)
+    expect write_bytes("client", parts[sent..].join(""), 1s).bytes().utf8_lossy() == unpaused
+  })
+}
+
 test "a shutdown doesn't wait for an idle client" with scenarios {
   with_server(() => {
     expect send("LOT P27 pine 300 2 4") == ["OK"]
