@@ -72,7 +72,8 @@ column 1. The `DISCARD` lines record what was blown out of this tray.
 
 src/refusal.stet lists the `ERR` codes. A refused command changes nothing, but `unknown_command`
 closes the connection. So does `BYE`, which is followed by `busy`, `idle` (after an hour, or if a
-line takes over 30 seconds to arrive), `line_too_long` or `shutting_down`.
+line takes over 30 seconds to arrive), `line_too_long` or `shutting_down`. A client also has an hour
+to go on reading a long reply, and is then cut off with no `BYE`.
 
 A robot takes 1,000 lots, and holds 100 uncollected trays of up to 32 by 32 cells. It has up to 16
 grippers, which span at most 32 columns. A name is up to 32 letters, digits, hyphens and

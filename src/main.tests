@@ -321,6 +321,15 @@ test "a pause of under an hour changes no reply, whatever is unread" with scenar
   })
 }
 
+test "a client that stops reading is cut off after an hour" with scenarios {
+  with_server(() => {
+    _ = write_bytes("client", long_shift().join(""), 0s)
+    wait(61m, jumps: 2)
+    late = write_bytes("client", "", 1s)
+    expect late.is_closed() and not late.bytes().contains("OK idle")
+  })
+}
+
 test "a shutdown doesn't wait for an idle client" with scenarios {
   with_server(() => {
     expect send("LOT P27 pine 300 2 4") == ["OK"]

@@ -10,8 +10,12 @@ import ./robot { Robot }
 
 const max_line_size = 64 << 10
 
+// A robot ends with its connection, so allow for a client in a debugger.
+const longest_pause = 1h
+
 pub const options: listener.Options = listener.Options {
-  idle_timeout: 1h,  // A robot ends with its connection, so allow for a client in a debugger.
+  idle_timeout: longest_pause,
+  write_timeout: longest_pause,
   request_read_timeout: 30s,
   shutdown_timeout: 4s,
   files_per_connection: 0,
