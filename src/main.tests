@@ -330,6 +330,21 @@ test "a client that stops reading is cut off after an hour" with scenarios {
   })
 }
 
+test "a client can send a long script before it reads any reply" with scenarios {
+  with_server(() => {
+    round = "TRAY P27{" pine:80".repeat(32)}\nRUN\nCOLLECT\n"
+    socket = net.connect("127.0.0.1", 8090)
+    var client = listener.wrap_outgoing(socket.id(), 60s)
+    client.send("LOT P27 pine 300 1 32\n{round.repeat(1_000)}STATUS\n")
+    client.flush()
+
+    // A round's replies have 39 lines, of which 32 are discards.
+    replies = List.filled_by(1 + 1_000 * 39 + 2, _ => client.read_line(100).utf8_lossy())
+    expect replies.last_items(2)
+      == ["SEEDLINGS fed=32000 trays=0 grippers=0 discarded=32000 collected=0", "OK"]
+  })
+}
+
 test "a shutdown doesn't wait for an idle client" with scenarios {
   with_server(() => {
     expect send("LOT P27 pine 300 2 4") == ["OK"]
