@@ -70,6 +70,9 @@ A map begins with `TRAY number lot stage seedlings/cells`. The stage is `ungrade
 `donor` or an outcome. In a row, `@t2r2c1` marks a seedling that was fed in at tray 2, row 2,
 column 1. The `DISCARD` lines record what was blown out of this tray.
 
+A client may send up to 8 MB ahead of the replies that it has read. With a longer script it has to
+read as it sends, or each side may wait for the other.
+
 src/refusal.stet lists the `ERR` codes. A refused command changes nothing, but `unknown_command`
 closes the connection. So does `BYE`, which is followed by `busy`, `idle` (after an hour, or if a
 line takes over 30 seconds to arrive), `line_too_long` or `shutting_down`. A client also has an hour
@@ -77,7 +80,7 @@ to go on reading a long reply, and is then cut off with no `BYE`.
 
 A robot takes 1,000 lots, and holds 100 uncollected trays of up to 32 by 32 cells. It has up to 16
 grippers, which span at most 32 columns. A name is up to 32 letters, digits, hyphens and
-underscores, and a line up to 64 KB. The largest `RUN` takes about 2 seconds and 20 MB.
+underscores, and a line up to 64 KB. The largest `RUN` takes about 2 seconds and 25 MB.
 
 ## How the robot decides
 **Trays.** Within a lot, it fills the fullest tray first. When it needs a donor, it takes the

@@ -10,6 +10,9 @@ import ./robot { Robot }
 
 const max_line_size = 64 << 10
 
+// How much a client may send ahead of the replies that it has read. A full robot's trays fit.
+const max_sent_ahead = 8 << 20
+
 // A robot ends with its connection, so allow for a client in a debugger.
 const longest_pause = 1h
 
@@ -20,9 +23,10 @@ pub const options: listener.Options = listener.Options {
   shutdown_timeout: 4s,
   files_per_connection: 0,
 
-  // A robot that's full of the largest trays takes about 20 MB.
-  memory_per_connection: 32 << 20,
-  limits: tasks.Limits { cpu: :per_slice(10s), memory: 64 << 20 },
+  // A robot that's full of the largest trays takes about 25 MB, and what was sent ahead can take
+  // three times its size.
+  memory_per_connection: 52 << 20,
+  limits: tasks.Limits { cpu: :per_slice(10s), memory: 96 << 20 },
 }
 
 pub fn handle_connection(edit connection: listener.Connection) {
@@ -37,7 +41,7 @@ pub fn handle_connection(edit connection: listener.Connection) {
       respond(edit connection, edit robot, command)
       if command is :quit { return }
     } catch Refusal(refusal) {
-      connection.send("ERR {refusal.name} {refusal.explanation}\n")
+      send(edit connection, "ERR {refusal.name} {refusal.explanation}\n")
 
       // The client may be speaking another protocol, so its later lines mustn't run as commands.
       if refusal is :unknown_command { return }
@@ -75,17 +79,22 @@ fn respond(edit connection: listener.Connection, edit robot: Robot, command: Com
     :quit => "OK\n"
   }
 
-  connection.send(reply)
+  send(edit connection, reply)
 }
 
 // Has the robot do one thing, and reports it. Returns false if there was nothing to do.
 fn step(edit connection: listener.Connection, edit robot: Robot) -> Bool {
   event = robot.step() else return false
-  connection.send(replies.event_line(robot.machine, event))
+  send(edit connection, replies.event_line(robot.machine, event))
 
   // Connections share one core, so a long run has to give the others their turns.
   if not tasks.yield_now() { fail listener.EndReason.aborted }
   true
+}
+
+// It keeps reading, or a client that sends its whole script first would never get to the replies.
+fn send(edit connection: listener.Connection, text: Str) {
+  connection.send_while_reading(text, max_sent_ahead)
 }
 
 // The listener calls this whenever a connection ends, unless handle_connection returned normally.

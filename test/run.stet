@@ -53,6 +53,23 @@ fn run_shift(port: net.Port, side: Int, seed: Int) {
   if complete != tray_count / 2 or empty != tray_count / 2 { panic("the yield is wrong") }
 }
 
+// While the robot is full of the largest trays, sends it 8 MB before reading any more replies.
+fn send_far_ahead(port: net.Port) {
+  socket = net.connect("127.0.0.1", port)
+  var connection = listener.wrap_outgoing(socket.id(), 60s), rng = random.new(1)
+  _ = ask(edit connection, "LOT {longest_name} {longest_name} {Int.max_value()} 32 32")
+  tray = "TRAY {longest_name} {half_weak_tray(edit rng, 32)}"
+  for _ in 0..tray_count { _ = ask(edit connection, tray) }
+
+  script = "RUN\n" + "COLLECT\n{tray}\n".repeat(tray_count / 2)
+  connection.send(("MAP 1\n".repeat(200) + script).pad_end((8 << 20) - 7, '\n') + "STATUS\n")
+  loop {
+    line = connection.read_line(1 << 16).utf8_lossy()
+    if line.starts_with("ERR") { panic("a command was refused") }
+    if line.starts_with("SEEDLINGS fed={150 * 32 * 32} ") { return }
+  }
+}
+
 fn main() {
   program = Env.get("PROGRAM") else panic("PROGRAM isn't set")
   port = settings.port("PORT") else panic("PORT isn't set")
@@ -62,6 +79,7 @@ fn main() {
   if Exec.stream(server, :output)?.next() is none { panic("the server didn't start") }
 
   tasks.each_index(16, client => run_shift(port, if client == 0 { 32 } else { 8 }, client))
+  send_far_ahead(port)
 
   // On Windows, :term is a kill.
   stopped = exec.stop(server, :term, 10s)
