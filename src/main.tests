@@ -255,6 +255,17 @@ test "a line has 30 seconds to arrive, and none of it runs if it's late" with sc
   })
 }
 
+test "a name that isn't UTF-8 is refused like any other bad name" with scenarios {
+  with_server(() => {
+    expect send("LOT P27 pine 300 1 1\nTRAY P27 pine:420") == ["OK", "OK 1"]
+    expect refusal_of("TRAY P27 björk:900") == "bad_name"
+
+    in_latin_1 = concat(["TRAY P27 bj", [0xf6], "rk:900\n"])
+    expect write_bytes("client", in_latin_1, 1s).bytes().starts_with("ERR bad_name ")
+    expect send("MAP 1") == ["TRAY 1 P27 ungraded 1/1", "ROW 1 pine:420", "OK"]
+  })
+}
+
 test "a blank line is ignored" with scenarios {
   with_server(() => {
     expect send("LOT P27 pine 300 1 1\n\n \r\nTRAY P27 .") == ["OK", "OK 1"]
