@@ -17,7 +17,7 @@ pub type Command =
   | quit
 
 pub fn parse(line: [u8]) -> Command {
-  text = line.utf8() else fail Refusal.unknown_command
+  text = line.utf8_lossy()  // Only ASCII is valid, so a stray byte is refused with its word.
   words = text.words().list()
   match words[..] {
     ["SETUP", grippers, spacing, sparse_percent] =>
