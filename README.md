@@ -120,6 +120,7 @@ The proofs begin with a command that has been parsed, and end before its reply i
 - A tray is accepted exactly when its lot is declared and unfinished, it has that lot's rows and
   columns, and the robot holds fewer than 100. It gets the next number and the lot that was named.
   Each cell holds what was described at that row and column, and is its seedling's origin.
+- Only `TRAY` adds a tray, only `COLLECT` removes one, and only `FINISH` finishes a lot.
 - A lot is never changed or reopened, and no two lots share a name.
 - `COLLECT` takes the released tray with the lowest number, if there is one, and no other.
 - A `SETUP`, `LOT`, `TRAY` or `FINISH` that the robot refuses changes nothing.

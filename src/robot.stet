@@ -26,6 +26,17 @@ pub type Robot {
   // No command swaps in a new machine, which would forget the seedlings and reuse trays' numbers.
   claim every method { @machine.trays_fed >= old @machine.trays_fed }
 
+  // Trays only come in when the client feeds them, and only go out when it collects them.
+  claim every method except [feed] { @machine.trays_fed == old @machine.trays_fed }
+  claim every method except [collect] {
+    @machine.trays_fed - @machine.trays.size == old @machine.trays_fed - old @machine.trays.size
+  }
+
+  // Only the client finishes a lot.
+  claim every method except [finish_lot] {
+    every name in @policy.finished_lots { (old @policy.finished_lots).has(name) }
+  }
+
   // A lot is never changed or reopened.
   claim every method {
     every name, lot in old @lots { @lots.get(name) == lot }
