@@ -149,5 +149,6 @@ moves at least one seedling. A bug there would end that connection.
   choose.
 - Reading commands and writing replies, including the rows, columns and origins that a map prints.
   The audit replays the actions from their text, and checks each collected map and status by them.
-- Connections: that each has its own robot, the limits on time and on a line's length, and shutting
-  down. `BYE busy` has no test. The time and memory given above were measured by hand.
+- Connections: that each has its own robot, the limits on time, on a line's length and on sending
+  ahead, turning a client away when the server is full, and shutting down. The time and memory given
+  above were measured by hand.

@@ -241,6 +241,32 @@ test "clients that run at the same time get the replies that they would alone" w
   })
 }
 
+// The real server takes as many clients as fit in memory, which a scene doesn't limit.
+fn serve_two_clients() -> u8 {
+  _ = listener.serve(
+    "127.0.0.1",
+    8090,
+    listener.Options { ..talk.options, max_connections: 2 },
+    _ => {},
+    connection => talk.handle_connection(edit connection),
+    talk.send_goodbye,
+  )
+  0
+}
+
+test "a client that there's no room for is told so, and takes nobody's robot" with scenarios {
+  scenarios.run(serve_two_clients, scene: () => {
+    for name in ["first", "second"] { expect send("LOT P27 pine 300 1 1", name) == ["OK"] }
+    wait(1m)
+    refused = write_bytes("third", "STEP\n", 10s)
+    expect refused.bytes().utf8_lossy() == "BYE busy\n" and refused.is_closed()
+
+    for name in ["first", "second"] { expect send("TRAY P27 .", name) == ["OK 1"] }
+    close("first")
+    expect send("STEP", "fourth") == ["OK idle"]
+  })
+}
+
 test "a line has 30 seconds to arrive, and none of it runs if it's late" with scenarios {
   with_server(() => {
     expect write_bytes("client", "LOT P27 pine", 1s).bytes().is_empty()
