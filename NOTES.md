@@ -14,6 +14,14 @@ SPEC.md is a brief, so these were decided without the owner.
   marked partial, and only once the client has said that the lot is finished.
 - **How are the grippers linked?** They're fixed along one bar, so they travel and go down together,
   but each opens and closes by itself.
+- **Does a trip need the fewest stops possible?** Here it doesn't always have them, as README.md
+  explains. On random trays of 5 by 8 cells, one stop could have been saved on about 1 trip in 600
+  with four grippers, and 1 in 100 with eight. Searching for it would make each pick slower.
+- **What if the robot fills up with 100 trays that are all of different lots?** None can fill another,
+  so it takes no more until the client finishes a lot. The alternatives are to let a partial tray out
+  early, or to keep room for a second tray.
+- **Is 8 MB enough for a client to send ahead?** One that sends much more without reading stalls, and
+  is cut off after an hour. A higher limit would mean that fewer connections fit in memory.
 
 ## Rules that must always hold
 1. No seedling is lost or counted twice. Each is in a tray, in a gripper or recorded as discarded.
@@ -38,3 +46,4 @@ SPEC.md is a brief, so these were decided without the owner.
 - A tray's number is never used again on its connection, and a refused tray takes none.
 - Once a tray is collected, the robot keeps only its totals.
 - A blank line is ignored, and gets no reply.
+- A last line with no line ending isn't run, since it may have been cut short.
