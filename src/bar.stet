@@ -12,6 +12,11 @@ pub fn can_build(grippers: Int, spacing: Int) -> Bool {
     and (grippers - 1) * spacing < lots.max_side
 }
 
+pub type Condition =
+  | working
+  | slipping  // It will drop one seedling, and is then working again.
+  | broken    // It drops what it holds, and picks nothing until it's repaired.
+
 // Where the first gripper is. Its column is negative if it overhangs the start of the row.
 pub data Position { row: Int, column: Int }
   where 0 <= row < lots.max_side and -lots.max_side < column < lots.max_side

@@ -1,5 +1,5 @@
 // The simulated hardware, which holds every seedling from when it's fed in until it's collected.
-import ./bar { Bar, Pick, Position }
+import ./bar { Bar, Condition, Pick, Position }
 import ./lots { Lot, Reading, Seedling }
 import ./progress
 import ./trays { Outcome, Tray }
@@ -30,8 +30,9 @@ pub data Event { action: Action, transfers: List<Transfer> = [] }
 pub type Machine {
   pub readonly bar: Bar,
   pub readonly grippers: List<Seedling?>,
-  pub readonly picked_lot: Lot? = none,  // The lot that the latest pick was from.
-  pub readonly trays: List<Tray> = [],   // In the order that they were fed in.
+  pub readonly conditions: List<Condition>,  // Of each gripper.
+  pub readonly picked_lot: Lot? = none,      // The lot that the latest pick was from.
+  pub readonly trays: List<Tray> = [],       // In the order that they were fed in.
   pub readonly trays_fed: Int = 0,
   seedlings_fed: Int = 0,
   seedlings_collected: Int = 0,
@@ -41,7 +42,7 @@ pub type Machine {
   fed: ProofOnly<List<Tray>> = proof_only([]),
   collected: ProofOnly<List<Tray>> = proof_only([]),
 }
-  claim @grippers.size == @bar.grippers
+  claim @grippers.size == @bar.grippers and @conditions.size == @bar.grippers
 
   // The grippers only hold good seedlings, all of one lot.
   claim every held in @grippers {
@@ -155,7 +156,19 @@ proof fn released_trays_hold(trays: [Tray], lot: Lot) {
 }
 
 pub fn Machine.new(bar: Bar) -> Machine {
-  Machine { bar, grippers: List.filled(bar.grippers, none) }
+  Machine {
+    bar,
+    grippers: List.filled(bar.grippers, none),
+    conditions: List.filled(bar.grippers, :working),
+  }
+}
+
+// A broken gripper can't be made to slip, since it would be working again after the drop.
+pub fn Machine.set_condition(edit self, gripper: Int, condition: Condition) {
+  require 0 <= gripper < @bar.grippers
+
+  if condition is :slipping and @conditions[gripper] is :broken { return }
+  @conditions[gripper] = condition
 }
 
 pub fn Machine.is_loaded(self) -> Bool { @grippers.any(held => held is not none) }

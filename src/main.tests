@@ -208,6 +208,41 @@ test "the bar and the meaning of sparse can be set until the first tray" with sc
   })
 }
 
+const no_seedlings = "SEEDLINGS fed=0 trays=0 grippers=0 discarded=0 collected=0"
+
+test "a fault or a repair is refused unless it names a gripper on the bar" with scenarios {
+  with_server(() => {
+    for line in ["BREAK 5", "SLIP 0", "REPAIR 9223372036854775807"] {
+      expect refusal_of(line) == "no_such_gripper"
+    }
+
+    expect refusal_of("REPAIR x") == "bad_number"
+    expect refusal_of("BREAK") == "bad_arguments"
+    expect send("STATUS") == [no_seedlings, "OK"]
+    expect send("SETUP 5 1 50\nBREAK 5") == ["OK", "OK"]
+  })
+}
+
+test "the status lists each fault, until a repair or a new bar" with scenarios {
+  with_server(() => {
+    expect send("SLIP 4\nBREAK 2\nSLIP 2\nREPAIR 1") == ["OK", "OK", "OK", "OK"]
+    expect send("STATUS") == ["FAULT 2 broken", "FAULT 4 slipping", no_seedlings, "OK"]
+    expect send("STATUS", "other") == [no_seedlings, "OK"]
+
+    _ = send("REPAIR 2\nBREAK 4")
+    expect send("STATUS") == ["FAULT 4 broken", no_seedlings, "OK"]
+
+    expect send("SLIP 1\nSETUP 2 1 50") == ["OK", "OK"]
+    expect send("STATUS") == [no_seedlings, "OK"]
+    expect send("BREAK 1\nBREAK 2\nRUN") == ["OK", "OK", "OK idle"]
+
+    _ = send("LOT P pine 300 1 1\nTRAY P .")
+    expect refusal_of("SETUP 2 1 50") == "already_started"
+    expect send("STATUS")
+      == ["TRAY 1 P ungraded 0/1", "FAULT 1 broken", "FAULT 2 broken", no_seedlings, "OK"]
+  })
+}
+
 test "each connection has a robot of its own" with scenarios {
   with_server(() => {
     lot = "LOT P27 pine 300 2 4"

@@ -1,5 +1,5 @@
 // Parses a line into a command. README.md lists the commands.
-import ./bar { Bar }
+import ./bar { Bar, Condition }
 import ./lots { LeafArea, Lot, Name, Reading, Side }
 import ./refusal { Refusal }
 import ./schedule { Percent }
@@ -9,6 +9,7 @@ pub type Command =
   | declare_lot(Lot)
   | feed(lot: Name, rows: List<List<Reading?>>)
   | finish_lot(Name)
+  | set_condition(gripper: Int, condition: Condition)
   | map(tray: Int)
   | step
   | run
@@ -31,6 +32,9 @@ pub fn parse(line: [u8]) -> Command {
     })
     ["TRAY", lot, _, ..] => :feed(parse_name(lot), parse_rows(words[2..]))
     ["FINISH", lot] => :finish_lot(parse_name(lot))
+    ["BREAK", gripper] => :set_condition(parse_gripper(gripper), :broken)
+    ["SLIP", gripper] => :set_condition(parse_gripper(gripper), :slipping)
+    ["REPAIR", gripper] => :set_condition(parse_gripper(gripper), :working)
     ["MAP", tray] => :map(parse_number(tray))
     ["STEP"] => :step
     ["RUN"] => :run
@@ -44,7 +48,7 @@ pub fn parse(line: [u8]) -> Command {
 
 fn is_command(word: Str) -> Bool {
   word is "SETUP" | "LOT" | "TRAY" | "FINISH" | "MAP" | "STEP" | "RUN" | "COLLECT" | "STATUS"
-    | "QUIT"
+    | "BREAK" | "SLIP" | "REPAIR" | "QUIT"
 }
 
 fn parse_bar(grippers_word: Str, spacing_word: Str) -> Bar {
@@ -67,6 +71,13 @@ fn parse_cell(word: Str) -> Reading? {
 fn parse_name(word: Str) -> Name { Name.of(word) else fail Refusal.bad_name }
 
 fn parse_number(word: Str) -> Int { word.parse_digits(10) else fail Refusal.bad_number }
+
+// Returns its index, from 0. A number that's too long for an Int is still a whole number.
+fn parse_gripper(word: Str) -> Int {
+  if not word.bytes.all(c => c.is_digit()) { fail Refusal.bad_number }
+  number = word.parse_digits(10) else fail Refusal.no_such_gripper
+  number - 1
+}
 
 fn parse_side(word: Str) -> Side { Side.of(parse_number(word)) else fail Refusal.bad_number }
 

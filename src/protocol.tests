@@ -31,6 +31,17 @@ test "a setup has to be in range, with a bar no longer than the widest tray" {
   expect parse("SETUP {numbers}") fails :bad_number
 }
 
+test "a fault or a repair names one gripper, by a whole number" {
+  expect parse("BREAK 1") == :set_condition(0, :broken)
+  expect parse("SLIP 16") == :set_condition(15, :slipping)
+  expect parse("REPAIR 02") == :set_condition(1, :working)
+
+  command = each("BREAK", "SLIP", "REPAIR")
+  expect parse("{command}{each("", " 1 2")}") fails :bad_arguments
+  expect parse("{command} {each("x", "-1", "+1", "1.0", "g1")}") fails :bad_number
+  expect parse("{command} 99999999999999999999") fails :no_such_gripper
+}
+
 test "a line that isn't a command is refused" {
   expect parse(each("", "lot", "HELLO 1")) fails :unknown_command
   expect parse([0xff]) fails :unknown_command

@@ -13,4 +13,5 @@ pub table Refusal | explanation: Str {
   wrong_shape     | "the tray does not have its lot's rows and columns"
   too_many_trays  | "the robot has no room for another tray"
   no_such_tray    | "no tray in the robot has that number"
+  no_such_gripper | "no gripper on the bar has that number"
 }

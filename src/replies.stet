@@ -50,6 +50,10 @@ pub fn status(machine: Machine) -> Text {
     lines.add("GRIPPER {gripper + 1} {moved_seedling_word(lot, seedling)}\n")
   }
 
+  for gripper, condition in machine.conditions {
+    if condition is not :working { lines.add("FAULT {gripper + 1} {condition.name}\n") }
+  }
+
   totals = machine.totals()
   lines.add("SEEDLINGS fed={totals.fed} trays={totals.in_trays} grippers={totals.in_grippers}")
   lines.add(" discarded={totals.discarded} collected={totals.collected}\n")

@@ -1,5 +1,5 @@
 // One client's robot, and the commands that change it. A refused command changes nothing.
-import ./bar { Bar }
+import ./bar { Bar, Condition }
 import ./lots { Lot, Name, Reading }
 import ./machine { Event, Machine, max_trays }
 import ./progress
@@ -51,7 +51,9 @@ pub fn Robot.set_up(edit self, bar: Bar, sparse_percent: Percent) {
   claim fails == (old @machine.trays_fed > 0)
   claim if fails { identical(self, old self) }
   claim if succeeds {
-    @machine.bar == bar and @policy.sparse_percent == sparse_percent
+    @machine.bar == bar
+      and @policy.sparse_percent == sparse_percent
+      and every condition in @machine.conditions { condition is :working }
   }
 
   if @machine.trays_fed > 0 { fail Refusal.already_started }
@@ -118,6 +120,21 @@ pub fn Robot.finish_lot(edit self, lot_name: Name) {
 
   if not @lots.has(lot_name) { fail Refusal.no_such_lot }
   @policy.finished_lots.add(lot_name)
+}
+
+pub fn Robot.set_condition(edit self, gripper: Int, condition: Condition) {
+  claim succeeds == (0 <= gripper < @machine.bar.grippers)
+  claim if fails { identical(self, old self) }
+
+  // It moves nothing, and only changes the gripper that was named. A slip doesn't mend a break.
+  claim @machine.trays == old @machine.trays and @machine.grippers == old @machine.grippers
+  claim every each_gripper, before in old @machine.conditions {
+    is_changed = each_gripper == gripper and not (before is :broken and condition is :slipping)
+    @machine.conditions[each_gripper] == if is_changed { condition } else { before }
+  }
+
+  if gripper < 0 or gripper >= @machine.bar.grippers { fail Refusal.no_such_gripper }
+  @machine.set_condition(gripper, condition)
 }
 
 spec fn Robot.work_left(self) -> Int {

@@ -64,6 +64,10 @@ fn respond(edit connection: listener.Connection, edit robot: Robot, command: Com
       robot.finish_lot(lot)
       "OK\n"
     }
+    :set_condition(gripper, condition) => {
+      robot.set_condition(gripper, condition)
+      "OK\n"
+    }
     :map(tray) => "{replies.tray_map(robot.tray(tray))}OK\n"
     :step => if step(edit connection, edit robot) { "OK\n" } else { "OK idle\n" }
     :run => {
