@@ -4,7 +4,7 @@
 import random
 import ./bar { Bar }
 import ./lots { Lot, Name, Side }
-import ./plain_planner { Visit, plain_trip }
+import ./plain_planner { Visit, all_grippers, plain_trip }
 import ./plain_schedule { Decision, ListedTray, PlainSchedule }
 import ./protocol
 import ./replies
@@ -80,7 +80,8 @@ fn Auditor.note_event(edit self, line: Str) {
     "DONOR" => expect replace(edit @trays[number].stage, "donor") == "waiting"
     "REQUEUE" => expect replace(edit @trays[number].stage, "waiting") == "donor"
     "PICK" => {
-      trip = plain_trip(@bar, @trays[number].picture(), @trays[@target()].picture())
+      trip =
+        plain_trip(@bar, all_grippers(@bar), @trays[number].picture(), @trays[@target()].picture())
       expect words[2..].join(" ") == visit_words(@bar, trip.pick)
       @stops_left = trip.stops
       @note_pick(number, linked_transfers(@bar, words[2..]))
@@ -236,12 +237,13 @@ fn Shift.feed(edit self, lot: Lot, description: Str) {
 // Returns whether the robot became idle.
 fn Shift.run(edit self, max_steps: Int) -> Bool {
   for _ in 0..max_steps {
-    event = @robot.step() else {
-      expect @auditor.due_decision() is none
-      return true
+    match @robot.step() {
+      :acted(event) => @auditor.note_event(replies.event_line(@robot.machine, event))
+      :paused(pause) => {
+        expect @auditor.due_decision() is none and pause is :idle
+        return true
+      }
     }
-
-    @auditor.note_event(replies.event_line(@robot.machine, event))
   }
 
   false

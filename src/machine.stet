@@ -179,6 +179,13 @@ pub fn Machine.loaded_grippers(self) -> List<Int> {
     .filter(gripper => @grippers[gripper] is not none)
 }
 
+// The robot can't foresee a slip, so these include the slipping ones.
+pub fn Machine.unbroken_grippers(self) -> List<Int> {
+  List
+    .filled_by(@conditions.size, gripper => gripper)
+    .filter(gripper => @conditions[gripper] is not :broken)
+}
+
 // Returns the new tray's number.
 pub fn Machine.feed(edit self, lot: Lot, readings: [Reading?]) -> Int {
   require readings.size == lot.cell_count()

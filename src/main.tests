@@ -243,6 +243,69 @@ test "the status lists each fault, until a repair or a new bar" with scenarios {
   })
 }
 
+const two_trays = """
+  LOT P pine 300 1 6
+  TRAY P pine:410 . . pine:440 pine:450 pine:460
+  TRAY P pine:510 pine:520 pine:530 . . pine:80
+  """
+
+const opening: List<Text> = [
+  "GRADE 1 kept=4 discarded=0",
+  "GRADE 2 kept=3 discarded=1",
+  "DONOR 2 sparse",
+]
+
+test "a pick is chosen as though the broken grippers were missing" with scenarios {
+  with_server(() => {
+    _ = send(two_trays, "sound")
+    expect send("RUN", "sound")
+      == opening
+        + ["PICK 2 g3=r1c1 g4=r1c2", "PLANT 1 g3=r1c2 g4=r1c3", "RELEASE 1 complete", "OK idle"]
+
+    _ = send("{two_trays}\nBREAK 3", "one")
+    expect send("RUN", "one")
+      == opening
+        + ["PICK 2 g1=r1c1 g2=r1c2", "PLANT 1 g1=r1c2 g2=r1c3", "RELEASE 1 complete", "OK idle"]
+
+    _ = send("{two_trays}\nBREAK 3\nBREAK 2", "two")
+    expect send("RUN", "two")
+      == opening + [
+        "PICK 2 g4=r1c1", "PLANT 1 g4=r1c2", "PICK 2 g4=r1c2", "PLANT 1 g4=r1c3",
+        "RELEASE 1 complete", "OK idle",
+      ]
+  })
+}
+
+test "with every gripper broken, it does all but the picks until a repair" with scenarios {
+  with_server(() => {
+    _ = send("SETUP 1 1 50\n{two_trays}\nBREAK 1\nFINISH P")
+    _ = send("LOT Q fir 300 1 2\nTRAY Q fir:400 .\nFINISH Q")
+    expect send("RUN") == [
+      "GRADE 1 kept=4 discarded=0",
+      "GRADE 2 kept=3 discarded=1",
+      "GRADE 3 kept=1 discarded=0",
+      "DONOR 2 sparse",
+      "RELEASE 3 partial",
+      "OK stalled",
+    ]
+    expect send("STEP") == ["OK stalled"]
+    expect send("REPAIR 1") == ["OK"]
+    expect send("RUN") == [
+      "PICK 2 g1=r1c1", "PLANT 1 g1=r1c2", "PICK 2 g1=r1c2", "PLANT 1 g1=r1c3",
+      "RELEASE 1 complete", "RELEASE 2 partial", "OK idle",
+    ]
+  })
+}
+
+test "a donor that's waiting for a fuller tray isn't a stall" with scenarios {
+  with_server(() => {
+    _ = send("SETUP 1 1 50\nLOT P pine 1 1 4\nTRAY P pine:1 pine:1 pine:1 .")
+    _ = send("TRAY P pine:1 pine:1 . .\nRUN\nBREAK 1\nTRAY P pine:1 pine:1 . .")
+    expect send("RUN") == ["GRADE 3 kept=2 discarded=0", "OK idle"]
+    expect send("FINISH P\nRUN") == ["OK", "OK stalled"]
+  })
+}
+
 test "each connection has a robot of its own" with scenarios {
   with_server(() => {
     lot = "LOT P27 pine 300 2 4"

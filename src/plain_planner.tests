@@ -40,9 +40,11 @@ pub fn plain_stops(bar: Bar, load: [Int], target: Str) -> List<Visit> {
   [stop] + plain_stops(bar, held, planted(target, bar, stop))
 }
 
-// Tries the whole load at every position over the donor.
-pub fn plain_trip(bar: Bar, donor: Str, target: Str) -> PlainTrip {
-  trips = visits('#', donor, bar, List.filled_by(bar.grippers, gripper => gripper)).map(load => {
+pub fn all_grippers(bar: Bar) -> List<Int> { List.filled_by(bar.grippers, gripper => gripper) }
+
+// Tries the whole load at every position over the donor, on a bar that only has these grippers.
+pub fn plain_trip(bar: Bar, grippers: [Int], donor: Str, target: Str) -> PlainTrip {
+  trips = visits('#', donor, bar, grippers).map(load => {
     stops = plain_stops(bar, load.grippers, target)
     needed = stops.flat_map(stop => stop.grippers).sorted()
     PlainTrip { pick: Visit { ..load, grippers: needed }, stops }

@@ -70,18 +70,18 @@ fn rehearse(positions: [Position], load: Columns, take gaps: Cells) -> Trip {
   trip
 }
 
-// The pick never takes more seedlings than the target has gaps.
-pub fn choose_pick(bar: Bar, donor: Tray, target: Tray) -> Pick {
+// The pick only uses these grippers, and never takes more seedlings than the target has gaps.
+pub fn choose_pick(bar: Bar, grippers: [Int], donor: Tray, target: Tray) -> Pick {
+  require not grippers.is_empty()
   require donor.lot == target.lot and donor.seedling_count > 0 and target.gap_count() > 0
 
   positions = bar.positions(donor.lot)
-  grippers = List.filled_by(bar.grippers, gripper => gripper)
-  whole_bar = columns_of(bar, grippers)
+  usable = columns_of(bar, grippers)
   seedlings = seedlings_in(donor)
   gaps = gaps_in(target)
 
   // Any gripper can reach any gap, so a load's size alone says how many it fills.
-  loads = positions.map(position => seedlings.under_bar(position) & whole_bar)
+  loads = positions.map(position => seedlings.under_bar(position) & usable)
   largest = loads.map(load => load.count_ones()).max() else panic("a tray has at least one cell")
   most_filled = min(largest, target.gap_count())
 

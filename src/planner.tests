@@ -1,6 +1,6 @@
 import random
 import ./pictures { lot_for, rows_of }
-import ./plain_planner { PlainTrip, Visit, plain_stops, plain_trip, planted }
+import ./plain_planner { PlainTrip, Visit, all_grippers, plain_stops, plain_trip, planted }
 
 const four = Bar { grippers: 4, spacing: 1 }
 
@@ -9,23 +9,24 @@ fn drawn(picture: Str) -> Tray {
 }
 
 test "the pick whose pattern matches the gaps is preferred" {
-  pick = choose_pick(four, drawn("###./#.##"), drawn("####/.#.."))
+  pick = choose_pick(four, all_grippers(four), drawn("###./#.##"), drawn("####/.#.."))
   expect pick == Pick { position: Position { row: 1, column: 0 }, grippers: [0, 2, 3] }
   expect choose_stop(four, pick.grippers, drawn("####/.#..")) == Position { row: 1, column: 0 }
 }
 
 test "filling more gaps matters more than making fewer stops" {
-  pick = choose_pick(four, drawn("#..#/###."), drawn(".##./#.##"))
+  pick = choose_pick(four, all_grippers(four), drawn("#..#/###."), drawn(".##./#.##"))
   expect pick.position.row == 1 and pick.grippers.size == 3
 }
 
 test "grippers that have no gap to fill stay open" {
-  pick = choose_pick(four, drawn("####"), drawn(".##."))
+  pick = choose_pick(four, all_grippers(four), drawn("####"), drawn(".##."))
   expect pick == Pick { position: Position { row: 0, column: 0 }, grippers: [0, 3] }
 }
 
 test "spaced grippers only reach every other cell" {
-  pick = choose_pick(Bar { grippers: 3, spacing: 2 }, drawn("####./#.#.#"), drawn("...../....."))
+  bar = Bar { grippers: 3, spacing: 2 }
+  pick = choose_pick(bar, all_grippers(bar), drawn("####./#.#.#"), drawn("...../....."))
   expect pick == Pick { position: Position { row: 1, column: 0 }, grippers: [0, 1, 2] }
 }
 
@@ -69,7 +70,7 @@ test "no pick fills more gaps, and no stop plants more of the load" (bar: Bar, s
 
   donor = drawn(donor_picture)
   target = drawn(target_picture)
-  pick = choose_pick(bar, donor, target)
+  pick = choose_pick(bar, all_grippers(bar), donor, target)
   largest_load = most_over('#', donor_picture, bar, List.filled_by(bar.grippers, i => i))
   expect pick.grippers.size == min(largest_load, target_picture.count("."))
   expect pick.grippers.all(
@@ -86,8 +87,8 @@ test "no pick fills more gaps, and no stop plants more of the load" (bar: Bar, s
 }
 
 // Makes a trip as the robot does, which chooses each stop afresh.
-fn real_trip(bar: Bar, donor: Str, target: Str) -> PlainTrip {
-  pick = choose_pick(bar, drawn(donor), drawn(target))
+fn real_trip(bar: Bar, unbroken: [Int], donor: Str, target: Str) -> PlainTrip {
+  pick = choose_pick(bar, unbroken, drawn(donor), drawn(target))
   var held = copy pick.grippers, picture: Text = target, stops = List<Visit>()
   while not held.is_empty() {
     tray = drawn(picture)
@@ -110,6 +111,10 @@ fn real_trip(bar: Bar, donor: Str, target: Str) -> PlainTrip {
   }
 }
 
+fn expect_plain_trip(bar: Bar, unbroken: [Int], donor: Str, target: Str) {
+  expect real_trip(bar, unbroken, donor, target) == plain_trip(bar, unbroken, donor, target)
+}
+
 // Small trays often have fewer gaps than there are grippers, and many picks that tie.
 test "no whole load that fills as many gaps takes fewer stops" (seed: u32) {
   var rng = random.new(seed)
@@ -120,7 +125,7 @@ test "no whole load that fills as many gaps takes fewer stops" (seed: u32) {
     donor = random_picture(edit rng, rows, columns)
     target = random_picture(edit rng, rows, columns)
     if not donor.has('#') or not target.has('.') { continue }
-    expect real_trip(bar, donor, target) == plain_trip(bar, donor, target)
+    expect_plain_trip(bar, all_grippers(bar), donor, target)
   }
 }
 
@@ -129,14 +134,25 @@ test "any bar makes the plain planner's trip over the widest tray" (bar: Bar, se
   donor = random_picture(edit rng, 1, 32)
   target = random_picture(edit rng, 1, 32)
   if not donor.has('#') or not target.has('.') { return }
-  expect real_trip(bar, donor, target) == plain_trip(bar, donor, target)
+  expect_plain_trip(bar, all_grippers(bar), donor, target)
+}
+
+test "so does a bar with grippers missing" (bar: Bar, seed: u32) {
+  var rng = random.new(seed)
+  unbroken = all_grippers(bar).filter(_ => rng.below(2) == 0)
+  rows = 1 + rng.below(3)
+  columns = 1 + rng.below(32)
+  donor = random_picture(edit rng, rows, columns)
+  target = random_picture(edit rng, rows, columns)
+  if unbroken.is_empty() or not donor.has('#') or not target.has('.') { return }
+  expect_plain_trip(bar, unbroken, donor, target)
 }
 
 // These two are the limits that README.md admits to.
 test "a load with seedlings to spare isn't tried with other grippers left open" {
   bar = Bar { grippers: 8, spacing: 1 }
   target = "##.####.#/####..##."
-  trip = real_trip(bar, "#####..#./##.#.#...", target)
+  trip = real_trip(bar, all_grippers(bar), "#####..#./##.#.#...", target)
   expect trip.pick == Visit { row: 0, column: -3, grippers: [3, 4, 5, 6, 7] }
   expect trip.stops.size == 3
   expect plain_stops(bar, [0, 1, 2, 4, 7], target).size == 2
@@ -144,6 +160,6 @@ test "a load with seedlings to spare isn't tried with other grippers left open" 
 
 test "a stop plants all it can, even if planting less would save one" {
   // Planting grippers 2 and 4 in the first row would leave just one more stop.
-  trip = real_trip(Bar { grippers: 5, spacing: 1 }, "#####/.....", "##.#./#..#.")
+  trip = real_trip(Bar { grippers: 5, spacing: 1 }, [0, 1, 2, 3, 4], "#####/.....", "##.#./#..#.")
   expect trip.stops.map(stop => stop.grippers) == [[1, 2, 4], [3], [0]]
 }

@@ -4,7 +4,7 @@ import ./lots { Lot, Name, Reading }
 import ./machine { Event, Machine, max_trays }
 import ./progress
 import ./refusal { Refusal }
-import ./schedule { Percent, Policy }
+import ./schedule { Pause, Percent, Policy }
 import ./trays { Tray }
 
 const max_lots = 1_000
@@ -141,14 +141,20 @@ spec fn Robot.work_left(self) -> Int {
   @lots.values().sum(lot => progress.work_left(@machine, lot))
 }
 
-// Does the next thing that there is to do, or returns none if the robot is idle.
-pub fn Robot.step(edit self) -> Event? {
-  claim if result is none {
+pub type Step = acted(Event) | paused(Pause)
+
+// Does the next thing that it can, or says why there's none.
+pub fn Robot.step(edit self) -> Step {
+  claim if result is :paused(_) {
     every held in @machine.grippers { held is none }
   }
 
+  claim if result is :paused(:stalled) {
+    every condition in @machine.conditions { condition is :broken }
+  }
+
   // When it's idle, each finished lot has yielded all the complete trays that it can.
-  claim if result is none {
+  claim if result is :paused(:idle) {
     every name, lot in @lots {
       if @policy.finished_lots.has(name) {
         @machine.unreleased_count(lot) == 0
@@ -159,17 +165,19 @@ pub fn Robot.step(edit self) -> Event? {
 
   // It doesn't jam. When it's idle, the client can feed a tray or collect one, unless there's no
   // tray that another could fill.
-  claim if result is none {
+  claim if result is :paused(:idle) {
     @machine.trays.size < 100
       or @machine.trays.any(tray => tray.stage is :released(_))
       or every tray in @machine.trays { @machine.unreleased_count(tray.lot) == 1 }
   }
 
   // It can't go on forever, since the work that's left is never negative.
-  claim if result is not none { 0 <= @work_left() < old @work_left() }
+  claim if result is :acted(_) { 0 <= @work_left() < old @work_left() }
 
-  action = try schedule.next_action(@machine, @policy)
-  @machine.perform(action)
+  match schedule.choose(@machine, @policy) {
+    :act(action) => :acted(@machine.perform(action))
+    :pause(pause) => :paused(pause)
+  }
 }
 
 pub fn Robot.collect(edit self) -> Tray? {

@@ -10,7 +10,7 @@ fn Robot.feed_all(edit self, drawings: [Str], lot: Name = "P27") {
 // Runs until the robot is idle, and returns what it decided about each tray.
 fn Robot.decisions(edit self) -> List<Text> {
   var lines = List<Text>()
-  while @step() is some(event) {
+  while @step() is :acted(event) {
     if event.action.job is not :grade | :pick(_) | :plant(_) {
       lines.push(replies.event_line(@machine, event).trim())
     }

@@ -20,56 +20,72 @@ fn Policy.is_sparse(self, tray: Tray) -> Bool {
   tray.seedling_count * 100 <= @sparse_percent * tray.cells.size
 }
 
-// Returns none if there's nothing to do.
-pub fn next_action(machine: Machine, policy: Policy) -> Action? {
-  claim if result is some(action) {
+// Why the robot does nothing.
+pub type Pause =
+  | idle
+  | stalled  // A pick is waiting, and every gripper is broken.
+
+pub type Choice = act(Action) | pause(Pause)
+
+pub fn choose(machine: Machine, policy: Policy) -> Choice {
+  claim if result is :act(action) {
     machine.allows(action) and progress.is_useful(machine, action)
   }
 
   // The robot never rests with a seedling in its grippers.
-  claim if machine.is_loaded() { result is some(action) and action.job is :plant(_) }
+  claim if machine.is_loaded() { result is :act(action) and action.job is :plant(_) }
 
   // A partly filled tray stays until its lot is finished.
-  claim if result is some(action) and action.job is :release {
+  claim if result is :act(action) and action.job is :release {
     tray = machine.trays[action.slot]
     tray.seedling_count == 0
       or tray.seedling_count == tray.cells.size
       or policy.finished_lots.has(tray.lot.name)
   }
 
-  // The robot only rests once every tray is graded, and every tray of a finished lot is released.
-  claim if result is none {
+  // It only stalls if it has no gripper to pick with.
+  claim if result is :pause(:stalled) {
+    every condition in machine.conditions { condition is :broken }
+  }
+
+  // The robot is only idle once every tray is graded, and every tray of a finished lot is released.
+  claim if result is :pause(:idle) {
     every tray in machine.trays {
       tray.stage is :released(_)
         or (tray.stage is not :ungraded and not policy.finished_lots.has(tray.lot.name))
     }
   }
 
-  // With a full bench, it only rests if no tray has another of its lot to fill.
-  claim if result is none and is_bench_full(machine) {
+  // With a full bench, it's only idle if no tray has another of its lot to fill.
+  claim if result is :pause(:idle) and is_bench_full(machine) {
     every tray in machine.trays { bench_count(machine, tray.lot) == 1 }
   }
 
-  if machine.is_loaded() { return next_stop(machine) }
+  if machine.is_loaded() { return :act(next_stop(machine)) }
   if machine.trays.find_where(tray => tray.is_done()) is some(slot) {
-    return Action { slot, job: :release }
+    return :act(Action { slot, job: :release })
   }
 
   // Grading comes before any choice of a donor, so that there's the most to choose from.
   if machine.trays.find_where(tray => tray.stage is :ungraded) is some(slot) {
-    return Action { slot, job: :grade }
+    return :act(Action { slot, job: :grade })
   }
 
+  var pause = Pause.idle
   for slot, tray in machine.trays {
     if not tray.is_on_bench() { continue }
     if policy.finished_lots.has(tray.lot.name) and bench_count(machine, tray.lot) == 1 {
-      return Action { slot, job: :release }
+      return :act(Action { slot, job: :release })
     }
 
-    if next_for_lot(machine, policy, tray.lot) is some(action) { return action }
+    match choose_for_lot(machine, policy, tray.lot) {
+      :act(action) => return :act(action)
+      :pause(:stalled) => pause = :stalled
+      :pause(:idle) => {}
+    }
   }
 
-  none
+  :pause(pause)
 }
 
 fn next_stop(machine: Machine) -> Action {
@@ -83,40 +99,43 @@ fn next_stop(machine: Machine) -> Action {
 }
 
 // The fullest tray is filled first, and the sparsest gives.
-fn next_for_lot(machine: Machine, policy: Policy, lot: Lot) -> Action? {
+fn choose_for_lot(machine: Machine, policy: Policy, lot: Lot) -> Choice {
   proved require not machine.is_loaded()
-  claim if result is some(action) { machine.allows(action) and action.job is not :release }
-  claim if result is some(action) { progress.is_useful(machine, action) }
+  claim if result is :act(action) { machine.allows(action) and action.job is not :release }
+  claim if result is :act(action) { progress.is_useful(machine, action) }
   claim if policy.finished_lots.has(lot.name) or is_bench_full(machine) {
-    result is not none or bench_count(machine, lot) <= 1
+    result is not :pause(:idle) or bench_count(machine, lot) <= 1
   }
 
   waiting = waiting_slots(machine, lot)
-  target = machine.trays[try waiting.first()]
+  target = machine.trays[waiting.first() else return :pause(:idle)]
   donor_slot = machine.trays.find_where(tray => tray.stage is :donor and tray.lot == lot)
 
   // It takes fewer moves to fill the fuller of two trays.
   if donor_slot is some(slot) and machine.trays[slot].seedling_count > target.seedling_count {
-    return Action { slot, job: :requeue }
+    return :act(Action { slot, job: :requeue })
   }
 
   // A sparse tray is only filled if the lot can't wait. Otherwise it's kept to be a donor.
   urgency = reason_not_to_wait(machine, policy, lot)
-  if policy.is_sparse(target) and urgency is none { return none }
+  if policy.is_sparse(target) and urgency is none { return :pause(:idle) }
 
   if donor_slot is some(slot) {
-    pick = planner.choose_pick(machine.bar, machine.trays[slot], target)
-    return Action { slot, job: :pick(pick) }
+    grippers = machine.unbroken_grippers()
+    if grippers.is_empty() { return :pause(:stalled) }
+    pick = planner.choose_pick(machine.bar, grippers, machine.trays[slot], target)
+    return :act(Action { slot, job: :pick(pick) })
   }
 
-  sparsest = try waiting[1..].min_by(slot => machine.trays[slot].seedling_count)
+  sparsest =
+    waiting[1..].min_by(slot => machine.trays[slot].seedling_count) else return :pause(:idle)
   reason: DonorReason = if policy.is_sparse(machine.trays[sparsest]) {
     :sparse
   } else {
-    try urgency
+    urgency else return :pause(:idle)
   }
 
-  Action { slot: sparsest, job: :make_donor(reason) }
+  :act(Action { slot: sparsest, job: :make_donor(reason) })
 }
 
 fn reason_not_to_wait(machine: Machine, policy: Policy, lot: Lot) -> DonorReason? {

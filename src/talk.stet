@@ -7,6 +7,7 @@ import ./protocol { Command }
 import ./refusal { Refusal }
 import ./replies
 import ./robot { Robot }
+import ./schedule { Pause }
 
 const max_line_size = 64 << 10
 
@@ -69,11 +70,12 @@ fn respond(edit connection: listener.Connection, edit robot: Robot, command: Com
       "OK\n"
     }
     :map(tray) => "{replies.tray_map(robot.tray(tray))}OK\n"
-    :step => if step(edit connection, edit robot) { "OK\n" } else { "OK idle\n" }
-    :run => {
-      while step(edit connection, edit robot) {}
-      "OK idle\n"
+    :step => if step(edit connection, edit robot) is some(pause) {
+      "OK {pause.name}\n"
+    } else {
+      "OK\n"
     }
+    :run => "OK {run(edit connection, edit robot).name}\n"
     :collect => if robot.collect() is some(tray) {
       "{replies.tray_map(tray)}OK\n"
     } else {
@@ -86,14 +88,22 @@ fn respond(edit connection: listener.Connection, edit robot: Robot, command: Com
   send(edit connection, reply)
 }
 
-// Has the robot do one thing, and reports it. Returns false if there was nothing to do.
-fn step(edit connection: listener.Connection, edit robot: Robot) -> Bool {
-  event = robot.step() else return false
-  send(edit connection, replies.event_line(robot.machine, event))
+fn run(edit connection: listener.Connection, edit robot: Robot) -> Pause {
+  loop {
+    if step(edit connection, edit robot) is some(pause) { return pause }
+  }
+}
+
+// Has the robot do one thing, and reports it. If it did nothing, returns why.
+fn step(edit connection: listener.Connection, edit robot: Robot) -> Pause? {
+  match robot.step() {
+    :acted(event) => send(edit connection, replies.event_line(robot.machine, event))
+    :paused(pause) => return pause
+  }
 
   // Connections share one core, so a long run has to give the others their turns.
   if not tasks.yield_now() { fail listener.EndReason.aborted }
-  true
+  none
 }
 
 // It keeps reading, or a client that sends its whole script first would never get to the replies.
