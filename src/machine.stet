@@ -2,7 +2,7 @@
 import ./bar { Bar, Condition, Pick, Position }
 import ./lots { Lot, Reading, Seedling }
 import ./progress
-import ./trays { Outcome, Tray }
+import ./trays { Outcome, Picked, Tray }
 
 pub const max_trays = 100  // In the machine at one time.
 
@@ -12,6 +12,7 @@ pub type Job =
   | requeue  // The donor goes back among the waiting trays.
   | pick(Pick)
   | plant(Position)
+  | drop  // The broken and slipping grippers let go of what they picked from this donor.
   | release
 
 pub type DonorReason =
@@ -22,14 +23,14 @@ pub type DonorReason =
 // A job, and the position in `Machine.trays` of the tray that it's done to.
 pub data Action { slot: Int, job: Job }
 
-// A seedling passed between this gripper and this cell.
+// A seedling passed between this gripper and this cell. In a drop, it had been picked from there.
 pub data Transfer { gripper: Int, cell: Int }
 
 pub data Event { action: Action, transfers: List<Transfer> = [] }
 
 pub type Machine {
   pub readonly bar: Bar,
-  pub readonly grippers: List<Seedling?>,
+  pub readonly grippers: List<Picked?>,
   pub readonly conditions: List<Condition>,  // Of each gripper.
   pub readonly picked_lot: Lot? = none,      // The lot that the latest pick was from.
   pub readonly trays: List<Tray> = [],       // In the order that they were fed in.
@@ -46,14 +47,14 @@ pub type Machine {
 
   // The grippers only hold good seedlings, all of one lot.
   claim every held in @grippers {
-    if held is some(seedling) { @picked_lot is some(lot) and lot.accepts(seedling) }
+    if held is some(picked) { @picked_lot is some(lot) and lot.accepts(picked.seedling) }
   }
 
   // No seedling is lost, duplicated or altered.
   claim every seedling: Seedling {
     copies_in(@fed, seedling)
       == copies_in(@trays, seedling)
-        + @grippers.count(held => held == seedling)
+        + @grippers.count(held => held is some(picked) and picked.seedling == seedling)
         + copies_in(@collected, seedling)
   }
 
@@ -68,12 +69,13 @@ pub type Machine {
       and every later in slot + 1..@trays.size { tray.number < @trays[later].number }
   }
 
-  // A lot has one donor at a time.
-  claim every lot: Lot { @donor_count(lot) <= 1 }
+  // A lot has one donor at a time, which stays until the trip from it is over.
+  claim every lot: Lot { Int(@held_count(lot) > 0) <= @donor_count(lot) <= 1 }
 
-  // Each lot keeps all of its good seedlings in its trays and the grippers.
+  // Each lot keeps all of its good seedlings in its trays and the grippers, unless they're dropped.
   claim every lot: Lot {
-    good_in(@fed, lot) == good_in(@trays, lot) + @held_count(lot) + good_in(@collected, lot)
+    good_in(@fed, lot) - @dropped_count(lot)
+      == good_in(@trays, lot) + @held_count(lot) + good_in(@collected, lot)
   }
   claim every tray in @collected { tray.stage is :released(_) }
 
@@ -93,10 +95,10 @@ pub type Machine {
   claim @trays_fed == @fed.size
   claim @seedlings_fed == @fed.sum(tray => tray.seedling_count)
   claim @seedlings_collected == @collected.sum(tray => tray.seedling_count)
-  claim @discards_collected == @collected.sum(tray => tray.discards.size)
+  claim @discards_collected == @collected.sum(tray => tray.discard_count())
   claim @seedlings_fed
     == @trays.sum(tray => tray.seedling_count)
-      + @trays.sum(tray => tray.discards.size)
+      + @trays.sum(tray => tray.discard_count())
       + @grippers.count(held => held is not none)
       + @seedlings_collected
       + @discards_collected
@@ -109,12 +111,27 @@ spec fn good_in(trays: [Tray], lot: Lot) -> Int {
   trays.sum(tray => if tray.lot == lot { tray.good_count() } else { 0 })
 }
 
+spec fn dropped_in(trays: [Tray], lot: Lot) -> Int {
+  trays.sum(tray => if tray.lot == lot { tray.drops.size } else { 0 })
+}
+
 spec fn released_in(trays: [Tray], lot: Lot, outcome: Outcome) -> Int {
   trays.count(tray => tray.lot == lot and tray.stage == :released(outcome))
 }
 
 // How many of the seedlings that were fed in as this lot meet its grade.
 pub spec fn Machine.good_fed(self, lot: Lot) -> Int { good_in(@fed, lot) }
+
+// How many of a lot's seedlings have been dropped, including from trays since collected.
+pub spec fn Machine.dropped_count(self, lot: Lot) -> Int {
+  dropped_in(@trays, lot) + dropped_in(@collected, lot)
+}
+
+pub spec fn Machine.good_undropped(self, lot: Lot) -> Int {
+  claim result >= 0
+
+  @good_fed(lot) - @dropped_count(lot)
+}
 
 // How many of a lot's trays have been released with this outcome, including those since collected.
 pub spec fn Machine.released_count(self, lot: Lot, outcome: Outcome) -> Int {
@@ -134,12 +151,12 @@ pub spec fn Machine.held_count(self, lot: Lot) -> Int {
   if @picked_lot == lot { @grippers.count(held => held is not none) } else { 0 }
 }
 
-// Once all of a lot's trays are released, as many are complete as its good seedlings can fill.
+// Once all of a lot's trays are released, its good, undropped seedlings fill all that they can.
 pub proof fn yield_is_full(machine: Machine, lot: Lot) {
   require machine.unreleased_count(lot) == 0 and machine.held_count(lot) == 0
 
-  about machine.good_fed(lot)
-  claim machine.released_count(lot, :complete) == machine.good_fed(lot) / lot.cell_count()
+  about machine.good_undropped(lot)
+  claim machine.released_count(lot, :complete) == machine.good_undropped(lot) / lot.cell_count()
 
   released_trays_hold(machine.trays, lot)
   released_trays_hold(machine.collected, lot)  // Collected trays count toward the yield too.
@@ -179,6 +196,19 @@ pub fn Machine.loaded_grippers(self) -> List<Int> {
     .filter(gripper => @grippers[gripper] is not none)
 }
 
+// Whether a gripper holds a seedling while it's broken or slipping.
+pub fn Machine.is_losing(self, gripper: Int) -> Bool {
+  @grippers[gripper] is not none and @conditions[gripper] is not :working
+}
+
+pub fn Machine.is_drop_due(self) -> Bool {
+  for gripper in 0..@grippers.size {
+    if @is_losing(gripper) { return true }
+  }
+
+  false
+}
+
 // The robot can't foresee a slip, so these include the slipping ones.
 pub fn Machine.unbroken_grippers(self) -> List<Int> {
   List
@@ -216,7 +246,7 @@ pub fn Machine.collect(edit self) -> Tray? {
   slot = try @trays.find_where(tray => tray.stage is :released(_))
   tray = @trays.remove(slot)
   @seedlings_collected += tray.seedling_count
-  @discards_collected += tray.discards.size
+  @discards_collected += tray.discard_count()
   @collected = proof_only(@collected + [tray])
   tray
 }
@@ -229,13 +259,13 @@ pub fn Machine.totals(self) -> Totals {
   claim result.fed == @fed.sum(tray => tray.cells.count(cell => cell is not none))
   claim result.in_trays == @trays.sum(tray => tray.cells.count(cell => cell is not none))
   claim result.in_grippers == @grippers.count(held => held is not none)
-  claim result.discarded == (@trays + @collected).sum(tray => tray.discards.size)
+  claim result.discarded == (@trays + @collected).sum(tray => tray.discards.size + tray.drops.size)
 
   Totals {
     fed: @seedlings_fed,
     in_trays: @trays.sum(tray => tray.seedling_count),
     in_grippers: @grippers.count(held => held is not none),
-    discarded: @discards_collected + @trays.sum(tray => tray.discards.size),
+    discarded: @discards_collected + @trays.sum(tray => tray.discard_count()),
     collected: @seedlings_collected,
   }
 }
@@ -245,11 +275,14 @@ pub spec fn Machine.allows(self, action: Action) -> Bool {
   match action.job {
     :grade => tray.stage is :ungraded
     :make_donor(_) => tray.stage is :waiting and @donor_count(tray.lot) == 0
-    :requeue => tray.stage is :donor
-    :pick(_) => tray.stage is :donor and not @is_loaded()
-    :plant(_) => tray.stage is :waiting and @picked_lot == tray.lot
-    :release => tray.is_done()
-      or (tray.is_on_bench() and @unreleased_count(tray.lot) == 1 and not @is_loaded())
+    :requeue => tray.stage is :donor and not @is_loaded()
+    :pick(pick) => tray.stage is :donor
+      and not @is_loaded()
+      and every gripper in pick.grippers { @conditions.get(gripper) != :broken }
+    :plant(_) => tray.stage is :waiting and @picked_lot == tray.lot and not @is_drop_due()
+    :drop => tray.stage is :donor and @picked_lot == tray.lot and @is_drop_due()
+    :release => not @is_loaded()
+      and (tray.is_done() or (tray.is_on_bench() and @unreleased_count(tray.lot) == 1))
   }
 }
 
@@ -276,6 +309,7 @@ pub fn Machine.perform(edit self, action: Action) -> Event {
     :requeue => @trays[slot].requeue()
     :pick(pick) => event.transfers = @pick(slot, pick)
     :plant(position) => event.transfers = @plant(slot, position)
+    :drop => event.transfers = @drop(slot)
     :release => @trays[slot].release()
   }
 
@@ -335,6 +369,22 @@ fn Machine.plant(edit self, slot: Int, position: Position) -> List<Transfer> {
   transfers
 }
 
+fn Machine.drop(edit self, slot: Int) -> List<Transfer> {
+  proved require @allows(Action { slot, job: :drop })
+  claim @trays == (old @trays).with_item_at(slot, @trays[slot])
+  claim @trays[slot].stage is :donor and @trays[slot].lot == (old @trays)[slot].lot
+  claim progress.is_made(old self, self, (old @trays)[slot].lot)
+
+  var transfers = List<Transfer>()
+  for gripper in 0..@bar.grippers {
+    if @is_losing(gripper) {
+      transfers.push(Transfer { gripper, cell: @lose_seedling(gripper, slot) })
+    }
+  }
+
+  transfers
+}
+
 fn Machine.close_gripper(edit self, gripper: Int, slot: Int, cell: Int) {
   proved require 0 <= gripper < @grippers.size and @grippers[gripper] is none
   proved require @trays.get(slot) is some(tray)
@@ -342,7 +392,8 @@ fn Machine.close_gripper(edit self, gripper: Int, slot: Int, cell: Int) {
     and @picked_lot == tray.lot
     and 0 <= cell < tray.cells.size
 
-  @grippers[gripper] = @trays[slot].lift(cell) else panic("a gripper only closes on a seedling")
+  seedling = @trays[slot].lift(cell) else panic("a gripper only closes on a seedling")
+  @grippers[gripper] = Picked { seedling, cell }
 }
 
 fn Machine.open_gripper(edit self, gripper: Int, slot: Int, cell: Int) {
@@ -352,6 +403,18 @@ fn Machine.open_gripper(edit self, gripper: Int, slot: Int, cell: Int) {
     and 0 <= cell < tray.cells.size
     and tray.cells[cell] is none
 
-  seedling = @grippers[gripper].take() else panic("only a loaded gripper opens")
-  @trays[slot].plant(cell, seedling)
+  picked = @grippers[gripper].take() else panic("only a loaded gripper opens")
+  @trays[slot].plant(cell, take picked.seedling)
+}
+
+// Returns the cell that it was picked from.
+fn Machine.lose_seedling(edit self, gripper: Int, slot: Int) -> Int {
+  proved require 0 <= gripper < @grippers.size and @is_losing(gripper)
+  proved require @trays.get(slot) is some(tray) and tray.stage is :donor and @picked_lot == tray.lot
+
+  picked = @grippers[gripper].take() else panic("only a loaded gripper drops")
+  cell = picked.cell
+  @trays[slot].record_drop(picked)
+  if @conditions[gripper] is :slipping { @conditions[gripper] = :working }
+  cell
 }

@@ -306,6 +306,122 @@ test "a donor that's waiting for a fuller tray isn't a stall" with scenarios {
   })
 }
 
+const four_steps = "STEP\nSTEP\nSTEP\nSTEP"
+
+test "a slipping gripper drops one seedling, which goes on the donor's map" with scenarios {
+  with_server(() => {
+    _ = send("{two_trays}\nSLIP 4\nSLIP 4")
+    expect send("RUN")
+      == opening + [
+        "PICK 2 g3=r1c1 g4=r1c2",
+        "DROP 2 g4=r1c2",
+        "PLANT 1 g3=r1c2",
+        "PICK 2 g4=r1c3",
+        "PLANT 1 g4=r1c3",
+        "RELEASE 1 complete",
+        "RELEASE 2 empty",
+        "OK idle",
+      ]
+    expect send("MAP 2") == [
+      "TRAY 2 P empty 0/6",
+      "ROW 1 . . . . . .",
+      "DISCARD r1c6 pine:80 weak",
+      "DISCARD r1c2 pine:520 dropped",
+      "OK",
+    ]
+    expect send("STATUS") == [
+      "TRAY 1 P complete 6/6",
+      "TRAY 2 P empty 0/6",
+      "SEEDLINGS fed=8 trays=6 grippers=0 discarded=2 collected=0",
+      "OK",
+    ]
+  })
+}
+
+test "a gripper that breaks during a trip drops its seedling at the next action" with scenarios {
+  with_server(() => {
+    _ = send("{two_trays}\n{four_steps}\nBREAK 3")
+    expect send("STATUS") == [
+      "TRAY 1 P waiting 4/6",
+      "TRAY 2 P donor 1/6",
+      "GRIPPER 3 pine:510@t2r1c1",
+      "GRIPPER 4 pine:520@t2r1c2",
+      "FAULT 3 broken",
+      "SEEDLINGS fed=8 trays=5 grippers=2 discarded=1 collected=0",
+      "OK",
+    ]
+    expect send("RUN") == [
+      "DROP 2 g3=r1c1", "PLANT 1 g4=r1c2", "PICK 2 g4=r1c3", "PLANT 1 g4=r1c3",
+      "RELEASE 1 complete", "RELEASE 2 empty", "OK idle",
+    ]
+    expect send("STATUS").has("FAULT 3 broken")
+  })
+}
+
+test "a gripper that's repaired in time keeps its seedling" with scenarios {
+  with_server(() => {
+    _ = send("{two_trays}\n{four_steps}\nBREAK 3\nSLIP 4\nREPAIR 3\nREPAIR 4")
+    expect send("RUN") == ["PLANT 1 g3=r1c2 g4=r1c3", "RELEASE 1 complete", "OK idle"]
+  })
+}
+
+test "a trip is over if its whole load is dropped" with scenarios {
+  with_server(() => {
+    _ = send("{two_trays}\nSLIP 3\nSLIP 4\nFINISH P")
+    expect send("RUN")
+      == opening + [
+        "PICK 2 g3=r1c1 g4=r1c2",
+        "DROP 2 g3=r1c1 g4=r1c2",
+        "PICK 2 g4=r1c3",
+        "PLANT 1 g4=r1c2",
+        "RELEASE 2 empty",
+        "RELEASE 1 partial",
+        "OK idle",
+      ]
+    _ = send("COLLECT\nCOLLECT")
+    expect send("STATUS") == ["SEEDLINGS fed=8 trays=0 grippers=0 discarded=3 collected=5", "OK"]
+  })
+}
+
+test "a seedling that's dropped on its second move shows its origin" with scenarios {
+  with_server(() => {
+    _ = send("SETUP 1 1 25\nLOT P pine 300 1 5\nTRAY P . pine:420 pine:430 . .")
+    _ = send("TRAY P . . . . pine:550\nRUN")
+    _ = send("TRAY P pine:610 pine:620 pine:630 pine:640 .\nFINISH P\nSLIP 1")
+    expect send("RUN") == [
+      "GRADE 3 kept=4 discarded=0",
+      "DONOR 1 finishing",
+      "PICK 1 g1=r1c1",
+      "DROP 1 g1=r1c1",
+      "PICK 1 g1=r1c2",
+      "PLANT 3 g1=r1c5",
+      "RELEASE 3 complete",
+      "RELEASE 1 partial",
+      "OK idle",
+    ]
+    expect send("MAP 1") == [
+      "TRAY 1 P partial 1/5",
+      "ROW 1 . . pine:430 . .",
+      "DISCARD r1c1 pine:550@t2r1c5 dropped",
+      "OK",
+    ]
+  })
+}
+
+test "a drop finds its emptied donor, though an older tray left during the trip" with scenarios {
+  with_server(() => {
+    _ = send("LOT P pine 1 1 4\nTRAY P . . . .\nRUN")
+    _ = send("TRAY P pine:1 pine:2 . .\nTRAY P pine:3 pine:4 . .\nFINISH P")
+    expect send(four_steps).has("PICK 3 g3=r1c1 g4=r1c2")
+    expect send("COLLECT").first() == "TRAY 1 P empty 0/4"
+    expect send("SLIP 4\nSTEP") == ["OK", "DROP 3 g4=r1c2", "OK"]
+    expect send("BREAK 3\nRUN")
+      == ["OK", "DROP 3 g3=r1c1", "RELEASE 3 empty", "RELEASE 2 partial", "OK idle"]
+    expect send("MAP 3")[2..]
+      == ["DISCARD r1c2 pine:4 dropped", "DISCARD r1c1 pine:3 dropped", "OK"]
+  })
+}
+
 test "each connection has a robot of its own" with scenarios {
   with_server(() => {
     lot = "LOT P27 pine 300 2 4"

@@ -8,13 +8,16 @@ const most_gaps = lots.max_side * lots.max_side
 
 // Its parts count in this order: the gradings and releases still to do, the gaps in the tray that's
 // next to be filled, and the moves that come before a stop, which are a new donor and a pick.
+// A drop can call for another pick, so each seedling that could still be dropped counts for two.
 pub spec fn work_left(machine: Machine, lot: Lot) -> Int {
   claim result >= 0
 
   ungraded = machine.trays.count(tray => tray.lot == lot and tray.stage is :ungraded)
   gradings_and_releases = ungraded + machine.unreleased_count(lot)
   before_a_stop = Int(machine.donor_count(lot) == 0) + Int(machine.held_count(lot) == 0)
-  (gradings_and_releases * (most_gaps + 2) + fewest_gaps(machine.trays, lot)) * 3 + before_a_stop
+  (gradings_and_releases * (most_gaps + 2) + fewest_gaps(machine.trays, lot)) * 3
+    + before_a_stop
+    + 2 * machine.good_undropped(lot)
 }
 
 // Whether there's less to do for this lot than there was, and no more for any other.
@@ -54,6 +57,6 @@ pub spec fn is_useful(machine: Machine, action: Action) -> Bool {
     :plant(_) => every other in machine.trays {
       if is_waiting(other, tray.lot) { tray.gap_count() <= other.gap_count() }
     }
-    :grade | :pick(_) | :release => true
+    :grade | :pick(_) | :drop | :release => true
   }
 }

@@ -12,6 +12,7 @@ pub fn event_line(machine: Machine, event: Event) -> Text {
     :requeue => "REQUEUE {tray.number}\n"
     :pick(_) => "PICK {tray.number} {transfer_words(tray.lot, event.transfers)}\n"
     :plant(_) => "PLANT {tray.number} {transfer_words(tray.lot, event.transfers)}\n"
+    :drop => "DROP {tray.number} {transfer_words(tray.lot, event.transfers)}\n"
     :release => "RELEASE {tray.number} {stage_word(tray.stage)}\n"
   }
 }
@@ -32,9 +33,14 @@ pub fn tray_map(tray: Tray) -> Text {
   }
 
   for seedling in tray.discards {
-    defect = tray.lot.defect_of(seedling.reading) else panic("only failures are discarded")
+    defect = tray.lot.defect_of(seedling.reading) else panic("only failures are blown out")
     cell = cell_word(tray.lot, seedling.origin.cell)
     lines.add("DISCARD {cell} {seedling_word(seedling)} {defect.name}\n")
+  }
+
+  for drop in tray.drops {
+    cell = cell_word(tray.lot, drop.cell)
+    lines.add("DISCARD {cell} {word_in_cell(tray, drop.cell, drop.seedling)} dropped\n")
   }
 
   lines
@@ -45,9 +51,9 @@ pub fn status(machine: Machine) -> Text {
   for tray in machine.trays { lines.add(tray_line(tray)) }
 
   for gripper, held in machine.grippers {
-    seedling = held else continue
+    picked = held else continue
     lot = machine.picked_lot else panic("a load comes from a pick")
-    lines.add("GRIPPER {gripper + 1} {moved_seedling_word(lot, seedling)}\n")
+    lines.add("GRIPPER {gripper + 1} {moved_seedling_word(lot, picked.seedling)}\n")
   }
 
   for gripper, condition in machine.conditions {
@@ -78,6 +84,11 @@ fn cell_word(lot: Lot, cell: Int) -> Text { "r{cell / lot.columns + 1}c{cell % l
 
 fn contents_word(tray: Tray, cell: Int) -> Text {
   seedling = tray.cells[cell] else return "."
+  word_in_cell(tray, cell, seedling)
+}
+
+// It only gives the origin of a seedling that was fed in somewhere else.
+fn word_in_cell(tray: Tray, cell: Int, seedling: Seedling) -> Text {
   if seedling.origin == Place { tray: tray.number, cell } { return seedling_word(seedling) }
   moved_seedling_word(tray.lot, seedling)
 }

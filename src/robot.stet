@@ -158,7 +158,8 @@ pub fn Robot.step(edit self) -> Step {
     every name, lot in @lots {
       if @policy.finished_lots.has(name) {
         @machine.unreleased_count(lot) == 0
-          and @machine.released_count(lot, :complete) == @machine.good_fed(lot) / lot.cell_count()
+          and @machine.released_count(lot, :complete)
+            == @machine.good_undropped(lot) / lot.cell_count()
       }
     }
   }

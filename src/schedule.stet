@@ -32,8 +32,11 @@ pub fn choose(machine: Machine, policy: Policy) -> Choice {
     machine.allows(action) and progress.is_useful(machine, action)
   }
 
-  // The robot never rests with a seedling in its grippers.
-  claim if machine.is_loaded() { result is :act(action) and action.job is :plant(_) }
+  // The robot never rests with a seedling in its grippers, and a drop comes before a stop.
+  claim if machine.is_loaded() {
+    result is :act(action)
+      and if machine.is_drop_due() { action.job is :drop } else { action.job is :plant(_) }
+  }
 
   // A partly filled tray stays until its lot is finished.
   claim if result is :act(action) and action.job is :release {
@@ -59,6 +62,10 @@ pub fn choose(machine: Machine, policy: Policy) -> Choice {
   // With a full bench, it's only idle if no tray has another of its lot to fill.
   claim if result is :pause(:idle) and is_bench_full(machine) {
     every tray in machine.trays { bench_count(machine, tray.lot) == 1 }
+  }
+
+  if machine.is_drop_due() {
+    return :act(Action { slot: picked_slot(machine), job: :drop })
   }
 
   if machine.is_loaded() { return :act(next_stop(machine)) }
@@ -88,7 +95,14 @@ pub fn choose(machine: Machine, policy: Policy) -> Choice {
   :pause(pause)
 }
 
+// The donor that the load was picked from.
+fn picked_slot(machine: Machine) -> Int {
+  lot = machine.picked_lot else panic("a load comes from a pick")
+  find_donor(machine, lot) else panic("a donor stays until the trip is over")
+}
+
 fn next_stop(machine: Machine) -> Action {
+  proved require not machine.is_drop_due()
   claim machine.allows(result) and result.job is :plant(_)
   claim progress.is_useful(machine, result)
 
@@ -109,7 +123,7 @@ fn choose_for_lot(machine: Machine, policy: Policy, lot: Lot) -> Choice {
 
   waiting = waiting_slots(machine, lot)
   target = machine.trays[waiting.first() else return :pause(:idle)]
-  donor_slot = machine.trays.find_where(tray => tray.stage is :donor and tray.lot == lot)
+  donor_slot = find_donor(machine, lot)
 
   // It takes fewer moves to fill the fuller of two trays.
   if donor_slot is some(slot) and machine.trays[slot].seedling_count > target.seedling_count {
@@ -150,6 +164,10 @@ fn is_bench_full(machine: Machine) -> Bool {
 
 fn bench_count(machine: Machine, lot: Lot) -> Int {
   machine.trays.count(tray => tray.is_on_bench() and tray.lot == lot)
+}
+
+fn find_donor(machine: Machine, lot: Lot) -> Int? {
+  machine.trays.find_where(tray => tray.stage is :donor and tray.lot == lot)
 }
 
 // The lot's waiting trays, fullest first, and in a tie oldest first.

@@ -9,6 +9,9 @@ pub type Stage =
 
 pub type Outcome = complete | partial | empty
 
+// A seedling that a gripper took, and the donor's cell that it was taken from.
+pub data Picked { seedling: Seedling, cell: Int }
+
 pub type Tray {
   pub readonly number: Int,
   pub readonly lot: Lot,
@@ -16,6 +19,7 @@ pub type Tray {
   pub readonly cells: List<Seedling?>,
   pub readonly seedling_count: Int,
   pub readonly discards: List<Seedling> = [],  // What was blown out of this tray.
+  pub readonly drops: List<Picked> = [],       // What was picked from it, and then dropped.
 }
   claim @cells.size == @lot.cell_count()
   claim @seedling_count == @cells.count(cell => cell is not none)
@@ -25,7 +29,7 @@ pub type Tray {
     if cell is some(seedling) { seedling.lot == @lot.name }
   }
 
-  // Once it's graded, they all meet the grade. None that met it was discarded.
+  // Once it's graded, they all meet the grade. None that met it was blown out.
   claim @stage is :ungraded or every cell in @cells {
     if cell is some(seedling) { @lot.accepts(seedling) }
   }
@@ -56,7 +60,7 @@ pub fn Tray.new(number: Int, lot: Lot, readings: [Reading?]) -> Tray {
     }
   }
 
-  claim result.discards.is_empty()
+  claim result.discard_count() == 0
   claim every seedling: Seedling {
     result.copies_of(seedling) <= Int(seedling.origin.tray == number)
   }
@@ -73,7 +77,7 @@ pub fn Tray.new(number: Int, lot: Lot, readings: [Reading?]) -> Tray {
 
 // Whether each row and column holds just what was described there, and is its seedling's origin.
 pub spec fn Tray.is_as_described(self, rows: [List<Reading?>]) -> Bool {
-  @stage is :ungraded and @discards.is_empty() and every row, readings in rows {
+  @stage is :ungraded and @discard_count() == 0 and every row, readings in rows {
     every column, reading in readings {
       at = row * @lot.columns + column
       @cells.get(at) is some(cell) and match cell {
@@ -86,9 +90,11 @@ pub spec fn Tray.is_as_described(self, rows: [List<Reading?>]) -> Bool {
   }
 }
 
-// How many times a seedling appears here, in a cell or among the discards.
+// How many times a seedling appears here, in a cell or among the discards and drops.
 pub spec fn Tray.copies_of(self, seedling: Seedling) -> Int {
-  @cells.count(cell => cell == seedling) + @discards.count(discard => discard == seedling)
+  @cells.count(cell => cell == seedling)
+    + @discards.count(discard => discard == seedling)
+    + @drops.count(drop => drop.seedling == seedling)
 }
 
 // How many of its seedlings meet the grade, whether or not they've been graded yet.
@@ -97,6 +103,9 @@ pub spec fn Tray.good_count(self) -> Int {
 }
 
 pub fn Tray.gap_count(self) -> Int { @cells.size - @seedling_count }
+
+// A dropped seedling counts as discarded.
+pub fn Tray.discard_count(self) -> Int { @discards.size + @drops.size }
 
 pub fn Tray.is_on_bench(self) -> Bool { @stage is :waiting | :donor }
 
@@ -142,6 +151,12 @@ pub fn Tray.lift(edit self, cell: Int) -> Seedling? {
   seedling = try @cells[cell].take()
   @seedling_count -= 1
   seedling
+}
+
+pub fn Tray.record_drop(edit self, take picked: Picked) {
+  proved require @stage is :donor
+
+  @drops.push(picked)
 }
 
 // This is the only way into a cell, and every caller has to prove that the cell is empty.
