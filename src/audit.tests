@@ -4,7 +4,7 @@
 import random
 import ./bar { Bar }
 import ./lots { Lot, Name, Side }
-import ./plain_planner { Visit, all_grippers, plain_trip }
+import ./plain_planner { Visit, all_grippers, plain_stops, plain_trip }
 import ./plain_schedule { Decision, ListedTray, PlainSchedule }
 import ./protocol
 import ./replies
@@ -25,12 +25,16 @@ type Auditor {
   trays: Map<Int, AuditedTray> = Map(),
   held: Map<Int, Text> = Map(),  // Labels, by gripper.
   held_lot: Text = "",
+  picked_from: Int = 0,
+  picked_cells: Map<Int, Text> = Map(),  // By gripper.
+  broken: Set<Int> = Set(),
+  slipping: Set<Int> = Set(),
   tray_to_fill: Int? = none,
   stops_left: List<Visit> = [],
   fed: Int = 0,
   discarded: Int = 0,
   collected: Int = 0,
-  good_by_lot: Map<Text, Int> = Map(),
+  good_by_lot: Map<Text, Int> = Map(),  // Less those that were dropped.
   outcomes_by_lot: Map<Text, List<Text>> = Map(),
 }
 
@@ -52,36 +56,64 @@ fn Auditor.note_tray(edit self, number: Int, lot: Lot, description: Str) {
 
 fn Auditor.target(self) -> Int { @tray_to_fill else panic("a trip has no tray to fill") }
 
-// Returns none if the robot should be idle.
-fn Auditor.due_decision(self) -> Decision? {
-  if not @held.is_empty() {
-    return Decision { words: "PLANT {@target()}", tray_to_fill: @target() }
+fn Auditor.note_fault(edit self, command: Str, gripper: Int) {
+  @slipping.swap_remove(gripper)
+  match command {
+    "BREAK" => @broken.add(gripper)
+    "SLIP" => if not @broken.has(gripper) { @slipping.add(gripper) }
+    "REPAIR" => @broken.swap_remove(gripper)
+    else => panic("there's no such command")
   }
+}
 
-  @schedule.decide(@trays.map((number, tray) => ListedTray {
+fn Auditor.due_to_drop(self) -> List<Int> {
+  @held.keys().sorted().filter(gripper => @broken.has(gripper) or @slipping.has(gripper))
+}
+
+fn Auditor.listed_trays(self) -> List<ListedTray> {
+  @trays.map((number, tray) => ListedTray {
     number,
     lot: tray.lot.name,
     stage: tray.stage,
     seedlings: tray.labels.size,
     cells: tray.lot.rows * tray.lot.columns,
-  }))
+  })
+}
+
+// Returns none if the robot should be idle or stalled.
+fn Auditor.due_decision(self) -> Decision? {
+  if not @due_to_drop().is_empty() {
+    return Decision { words: "DROP {@picked_from}", tray_to_fill: @target() }
+  }
+
+  if not @held.is_empty() {
+    return Decision { words: "PLANT {@target()}", tray_to_fill: @target() }
+  }
+
+  @schedule.decide(@listed_trays(), can_pick: @broken.size < @bar.grippers)
+}
+
+fn Auditor.note_pause(self, word: Str) {
+  expect @due_decision() is none
+  is_pick_waiting = @schedule.decide(@listed_trays(), can_pick: true) is not none
+  expect word == if is_pick_waiting { "stalled" } else { "idle" }
 }
 
 fn Auditor.note_event(edit self, line: Str) {
-  due = @due_decision() else panic("the robot should be idle")
+  due = @due_decision() else panic("the robot should have paused")
   expect "{line.trim()} ".starts_with("{due.words} ")
   @tray_to_fill = due.tray_to_fill
 
   words = line.words().list()
   number = number_in(words[1])
-  expect @held.is_empty() == (words[0] != "PLANT")
+  expect @held.is_empty() == (words[0] is not "PLANT" | "DROP")
   match words[0] {
     "GRADE" => @note_grading(number, line)
     "DONOR" => expect replace(edit @trays[number].stage, "donor") == "waiting"
     "REQUEUE" => expect replace(edit @trays[number].stage, "waiting") == "donor"
     "PICK" => {
-      trip =
-        plain_trip(@bar, all_grippers(@bar), @trays[number].picture(), @trays[@target()].picture())
+      unbroken = all_grippers(@bar).filter(gripper => not @broken.has(gripper + 1))
+      trip = plain_trip(@bar, unbroken, @trays[number].picture(), @trays[@target()].picture())
       expect words[2..].join(" ") == visit_words(@bar, trip.pick)
       @stops_left = trip.stops
       @note_pick(number, linked_transfers(@bar, words[2..]))
@@ -89,6 +121,11 @@ fn Auditor.note_event(edit self, line: Str) {
     "PLANT" => {
       expect words[2..].join(" ") == visit_words(@bar, @stops_left.remove(0))
       @note_planting(number, linked_transfers(@bar, words[2..]))
+    }
+    "DROP" => {
+      @note_drop(number, words[2..].join(" "))
+      load = @held.keys().sorted().map(gripper => gripper - 1)
+      @stops_left = plain_stops(@bar, load, @trays[@target()].picture())
     }
     "RELEASE" => @note_release(number, words[2])
     else => panic("there's no such event")
@@ -146,7 +183,10 @@ fn Auditor.note_pick(edit self, number: Int, transfers: Map<Int, Text>) {
   edit tray = @trays[number]
   expect tray.stage == "donor"
   @held_lot = tray.lot.name
+  @picked_from = number
+  @picked_cells = transfers
   for gripper, cell in transfers {
+    expect not @broken.has(gripper)
     @held[gripper] = tray.labels.swap_remove(cell) else panic("an empty cell was picked")
   }
 }
@@ -155,9 +195,24 @@ fn Auditor.note_planting(edit self, number: Int, transfers: Map<Int, Text>) {
   edit tray = @trays[number]
   expect tray.stage == "waiting" and tray.lot.name == @held_lot
   for gripper, cell in transfers {
-    expect not tray.labels.has(cell)
+    expect not tray.labels.has(cell) and not @broken.has(gripper)
     tray.labels[cell] = @held.swap_remove(gripper) else panic("an empty gripper opened")
   }
+}
+
+fn Auditor.note_drop(edit self, number: Int, transfers: Str) {
+  grippers = @due_to_drop()
+  expect transfers == grippers.map(gripper => "g{gripper}={@picked_cells[gripper]}").join(" ")
+  for gripper in grippers {
+    cell = @picked_cells[gripper]
+    label = @held.swap_remove(gripper) else panic("an empty gripper dropped")
+    word = label.trim_suffix("@t{number}{cell}")
+    @trays[number].discard_lines.push("DISCARD {cell} {word} dropped\n")
+    @slipping.swap_remove(gripper)
+  }
+
+  @discarded += grippers.size
+  @good_by_lot[@held_lot] -= grippers.size
 }
 
 fn Auditor.note_release(edit self, number: Int, outcome: Str) {
@@ -200,6 +255,10 @@ fn Auditor.status(self) -> Text {
   var lines = ""
   for number in @trays.keys().sorted() { lines.add(@trays[number].heading(number)) }
   for gripper in @held.keys().sorted() { lines.add("GRIPPER {gripper} {@held[gripper]}\n") }
+  for gripper in 1..=@bar.grippers {
+    if @broken.has(gripper) { lines.add("FAULT {gripper} broken\n") }
+    if @slipping.has(gripper) { lines.add("FAULT {gripper} slipping\n") }
+  }
 
   in_trays = @trays.values().sum(tray => tray.labels.size)
   lines.add("SEEDLINGS fed={@fed} trays={in_trays} grippers={@held.size}")
@@ -234,13 +293,20 @@ fn Shift.feed(edit self, lot: Lot, description: Str) {
   @auditor.note_tray(@robot.feed(name, rows), lot, description)
 }
 
-// Returns whether the robot became idle.
+fn Shift.fault(edit self, command: Str, number: Int) {
+  :set_condition(gripper, condition) =
+    protocol.parse("{command} {number}") else panic("it's a fault or a repair")
+  @robot.set_condition(gripper, condition)
+  @auditor.note_fault(command, number)
+}
+
+// Returns whether the robot became idle or stalled.
 fn Shift.run(edit self, max_steps: Int) -> Bool {
   for _ in 0..max_steps {
     match @robot.step() {
       :acted(event) => @auditor.note_event(replies.event_line(@robot.machine, event))
       :paused(pause) => {
-        expect @auditor.due_decision() is none and pause is :idle
+        @auditor.note_pause(pause.name)
         return true
       }
     }
@@ -274,6 +340,28 @@ fn Shift.work(edit self, edit rng: random.Rng, commands: Int) {
 
     expect replies.status(@robot.machine) == @auditor.status()
   }
+}
+
+// Works with faults and repairs between the steps, of one gripper or of the whole bar.
+fn Shift.work_with_faults(edit self, edit rng: random.Rng, rounds: Int) {
+  commands = ["BREAK", "SLIP", "REPAIR"]
+  grippers = @auditor.bar.grippers
+  for _ in 0..rounds {
+    @work(edit rng, commands: 1)
+    for _ in 0..rng.below(4) {
+      command = commands[rng.below(commands.size)]
+      if rng.below(8) == 0 {
+        for number in 1..=grippers { @fault(command, number) }
+      } else {
+        @fault(command, 1 + rng.below(grippers))
+      }
+
+      _ = @run(max_steps: rng.below(3))
+    }
+  }
+
+  // One gripper is enough to finish with.
+  @fault("REPAIR", 1 + rng.below(grippers))
 }
 
 // Finishes every lot, empties the robot, and checks what each lot yielded.
@@ -338,5 +426,27 @@ test "so does a shift of the largest trays" {
   largest = pine_lot("largest", rows: 32, columns: 32)
   var rng = random.new(1), shift = Shift(Bar { grippers: 4, spacing: 1 }, 50, [largest])
   for _ in 0..3 { shift.feed(largest, random_tray(edit rng, largest)) }
+  shift.close()
+}
+
+test "so does a shift whose grippers fail" (bar: Bar, sparse_percent: Percent, seed: u32) {
+  var rng = random.new(seed)
+  north = pine_lot("north", rows: 1 + rng.below(3), columns: 1 + rng.below(8))
+  wide = pine_lot("wide", rows: 1, columns: 32)
+  var shift = Shift(bar, sparse_percent, [north, Lot { ..north, name: "south" }, wide])
+  shift.work_with_faults(edit rng, rounds: 60)
+  shift.close()
+}
+
+test "so does a full robot that stalls" {
+  lots = List.filled_by(50, i => pine_lot("L{i}", rows: 1, columns: 4))
+  var rng = random.new(1), shift = Shift(Bar { grippers: 2, spacing: 1 }, 50, lots)
+  for lot in lots + lots { shift.feed(lot, " pine:300 pine:300 pine:300 .") }
+  for number in 1..=2 { shift.fault("BREAK", number) }
+
+  expect shift.run(max_steps: 5_000)
+  expect shift.robot.step() is :paused(:stalled) and shift.auditor.released_numbers().is_empty()
+  shift.fault("REPAIR", 2)
+  shift.work_with_faults(edit rng, rounds: 40)
   shift.close()
 }

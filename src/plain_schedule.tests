@@ -8,8 +8,8 @@ pub data PlainSchedule { sparse_percent: Int, finished: Set<Text> = Set() }
 
 pub data Decision { words: Text, tray_to_fill: Int? = none }  // The words begin the event's line.
 
-// What a robot with empty grippers should do next, or none if it should be idle.
-pub fn PlainSchedule.decide(self, trays: [ListedTray]) -> Decision? {
+// What a robot with empty grippers should do next, or none if there's nothing that it can do.
+pub fn PlainSchedule.decide(self, trays: [ListedTray], can_pick: Bool) -> Decision? {
   oldest_first = trays.sorted_by(tray => tray.number)
   bench = oldest_first.filter(tray => tray.stage is "waiting" | "donor")
   for tray in bench {
@@ -24,7 +24,8 @@ pub fn PlainSchedule.decide(self, trays: [ListedTray]) -> Decision? {
   for tray in bench {
     same_lot = bench.filter(other => other.lot == tray.lot)
     is_crowded = same_lot.size >= 4 or bench.size == 100
-    if @decide_for_lot(same_lot, is_crowded) is some(decision) { return decision }
+    decision = @decide_for_lot(same_lot, is_crowded) else continue
+    if can_pick or not decision.words.starts_with("PICK") { return decision }
   }
 
   none
