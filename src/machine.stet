@@ -339,6 +339,7 @@ fn Machine.pick(edit self, slot: Int, pick: Pick) -> List<Transfer> {
   if transfers.is_empty() { panic("a pick takes at least one seedling") }
 
   // The progress is that this lot, and no other, now has a load.
+  prove every each_lot: Lot { @good_undropped(each_lot) == old @good_undropped(each_lot) }
   prove every each_lot: Lot { (@held_count(each_lot) > 0) == (each_lot == lot) }
   transfers
 }
@@ -377,9 +378,22 @@ fn Machine.drop(edit self, slot: Int) -> List<Transfer> {
 
   var transfers = List<Transfer>()
   for gripper in 0..@bar.grippers {
+    invariant @trays[slot].drops.size == (old @trays)[slot].drops.size + transfers.size
+    invariant transfers.is_empty()
+      == every earlier in 0..gripper { not (old self).is_losing(earlier) }
+    invariant every later in gripper..@grippers.size {
+      @grippers[later] == (old @grippers)[later] and @conditions[later] == (old @conditions)[later]
+    }
+
     if @is_losing(gripper) {
       transfers.push(Transfer { gripper, cell: @lose_seedling(gripper, slot) })
     }
+  }
+
+  // The progress is that this lot, and no other, has fewer seedlings left.
+  prove every lot: Lot {
+    @dropped_count(lot)
+      == old @dropped_count(lot) + if lot == @trays[slot].lot { transfers.size } else { 0 }
   }
 
   transfers

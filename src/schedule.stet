@@ -80,6 +80,13 @@ pub fn choose(machine: Machine, policy: Policy) -> Choice {
 
   var pause = Pause.idle
   for slot, tray in machine.trays {
+    invariant pause is :stalled or every earlier in machine.trays[..slot] {
+      if earlier.is_on_bench() {
+        not policy.finished_lots.has(earlier.lot.name)
+          and (not is_bench_full(machine) or bench_count(machine, earlier.lot) == 1)
+      }
+    }
+
     if not tray.is_on_bench() { continue }
     if policy.finished_lots.has(tray.lot.name) and bench_count(machine, tray.lot) == 1 {
       return :act(Action { slot, job: :release })
