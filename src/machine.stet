@@ -151,6 +151,24 @@ pub spec fn Machine.held_count(self, lot: Lot) -> Int {
   if @picked_lot == lot { @grippers.count(held => held is not none) } else { 0 }
 }
 
+// How many of a lot's seedlings are in broken or slipping grippers.
+pub spec fn Machine.losing_count(self, lot: Lot) -> Int {
+  if @picked_lot == lot { @losing_among(@grippers.size) } else { 0 }
+}
+
+spec fn Machine.losing_among(self, grippers: Int) -> Int {
+  range_list(0, grippers).count(
+    gripper => @grippers.get(gripper) is some(some(_)) and @conditions.get(gripper) != :working
+  )
+}
+
+// Whether it's recorded as dropped, on the donor of the latest pick's lot.
+pub spec fn Machine.has_dropped(self, picked: Picked) -> Bool {
+  any tray in @trays {
+    tray.stage is :donor and @picked_lot == tray.lot and tray.drops.has(picked)
+  }
+}
+
 // Once all of a lot's trays are released, its good, undropped seedlings fill all that they can.
 pub proof fn yield_is_full(machine: Machine, lot: Lot) {
   require machine.unreleased_count(lot) == 0 and machine.held_count(lot) == 0
@@ -286,6 +304,28 @@ pub spec fn Machine.allows(self, action: Action) -> Bool {
   }
 }
 
+// Whether the broken and slipping grippers have dropped what they held, and the others haven't.
+spec fn Machine.is_after_drop(self, before: Machine) -> Bool {
+  @bar == before.bar
+    and (every lot: Lot {
+      @dropped_count(lot) == before.dropped_count(lot) + before.losing_count(lot)
+    })
+    and every gripper in 0..@bar.grippers { @is_gripper_after_drop(before, gripper) }
+}
+
+spec fn Machine.is_gripper_after_drop(self, before: Machine, gripper: Int) -> Bool {
+  held = before.grippers.get(gripper) else return false
+  condition = before.conditions.get(gripper) else return false
+  if held is some(picked) and condition is not :working {
+    @grippers.get(gripper) == some(none)
+      and @has_dropped(picked)
+      and @conditions.get(gripper)
+        == if condition is :slipping { Condition.working } else { condition }
+  } else {
+    @grippers.get(gripper) == some(held) and @conditions.get(gripper) == condition
+  }
+}
+
 pub fn Machine.perform(edit self, action: Action) -> Event {
   proved require @allows(action)
 
@@ -295,6 +335,18 @@ pub fn Machine.perform(edit self, action: Action) -> Event {
     @released_count(lot, :partial)
       == old @released_count(lot, :partial)
         + Int(action.job is :release and tray.lot == lot and not tray.is_done())
+  }
+
+  // Only a drop loses seedlings or changes a gripper's condition.
+  claim if action.job is :drop {
+    @is_after_drop(old self)
+  } else {
+    @conditions == old @conditions
+      and every lot: Lot { @dropped_count(lot) == old @dropped_count(lot) }
+  }
+
+  claim every gripper, condition in @conditions {
+    if condition is :broken and (old @grippers)[gripper] is none { @grippers[gripper] is none }
   }
 
   claim if progress.is_useful(old self, action) {
@@ -319,6 +371,13 @@ pub fn Machine.perform(edit self, action: Action) -> Event {
 fn Machine.pick(edit self, slot: Int, pick: Pick) -> List<Transfer> {
   proved require @allows(Action { slot, job: :pick(pick) })
   claim @is_loaded() and @picked_lot == @trays[slot].lot
+  claim every gripper, held in @grippers {
+    if held is some(picked) {
+      @conditions[gripper] is not :broken
+        and (old @trays)[slot].cells.get(picked.cell) == some(picked.seedling)
+    }
+  }
+
   claim @trays == (old @trays).with_item_at(slot, @trays[slot])
   claim @trays[slot].stage is :donor and @trays[slot].lot == (old @trays)[slot].lot
   claim progress.is_made(old self, self, (old @trays)[slot].lot)
@@ -328,6 +387,15 @@ fn Machine.pick(edit self, slot: Int, pick: Pick) -> List<Transfer> {
   var transfers = List<Transfer>()
   for gripper in 0..@bar.grippers {
     invariant every later in gripper..@grippers.size { @grippers[later] is none }
+    invariant every at, cell in @trays[slot].cells {
+      cell is none or cell == (old @trays)[slot].cells[at]
+    }
+
+    invariant every held in @grippers {
+      if held is some(picked) {
+        (old @trays)[slot].cells.get(picked.cell) == some(picked.seedling)
+      }
+    }
 
     if pick.grippers.has(gripper) {
       cell = @bar.cell_under(gripper, pick.position, lot) else panic("a pick is over the tray")
@@ -372,6 +440,7 @@ fn Machine.plant(edit self, slot: Int, position: Position) -> List<Transfer> {
 
 fn Machine.drop(edit self, slot: Int) -> List<Transfer> {
   proved require @allows(Action { slot, job: :drop })
+  claim @is_after_drop(old self)
   claim @trays == (old @trays).with_item_at(slot, @trays[slot])
   claim @trays[slot].stage is :donor and @trays[slot].lot == (old @trays)[slot].lot
   claim progress.is_made(old self, self, (old @trays)[slot].lot)
@@ -379,6 +448,8 @@ fn Machine.drop(edit self, slot: Int) -> List<Transfer> {
   var transfers = List<Transfer>()
   for gripper in 0..@bar.grippers {
     invariant @trays[slot].drops.size == (old @trays)[slot].drops.size + transfers.size
+    invariant transfers.size == (old self).losing_among(gripper)
+    invariant every earlier in 0..gripper { @is_gripper_after_drop(old self, earlier) }
     invariant transfers.is_empty()
       == every earlier in 0..gripper { not (old self).is_losing(earlier) }
     invariant every later in gripper..@grippers.size {

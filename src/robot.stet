@@ -37,6 +37,18 @@ pub type Robot {
     every name in @policy.finished_lots { (old @policy.finished_lots).has(name) }
   }
 
+  // Only the client causes a fault, and only a step drops a seedling.
+  claim every method except [set_condition] {
+    every gripper, condition in @machine.conditions {
+      condition is :working or (old @machine.conditions).get(gripper) == condition
+    }
+  }
+  claim every method except [step] {
+    every lot: Lot {
+      @machine.dropped_count(lot) == old @machine.dropped_count(lot)
+    }
+  }
+
   // A lot is never changed or reopened.
   claim every method {
     every name, lot in old @lots { @lots.get(name) == lot }
@@ -151,6 +163,26 @@ pub fn Robot.step(edit self) -> Step {
 
   claim if result is :paused(:stalled) {
     every condition in @machine.conditions { condition is :broken }
+  }
+
+  // The seedlings that are dropped are just those that broken and slipping grippers held.
+  claim every lot: Lot {
+    @machine.dropped_count(lot) == old @machine.dropped_count(lot) + old @machine.losing_count(lot)
+  }
+
+  // Each goes on the donor's record. A slip is then over, and a break isn't.
+  claim every gripper, before in old @machine.conditions {
+    if (old @machine.grippers)[gripper] is some(picked) and before is not :working {
+      @machine.has_dropped(picked)
+        and @machine.conditions[gripper] == if before is :slipping { :working } else { before }
+    } else {
+      @machine.conditions[gripper] == before
+    }
+  }
+
+  // A broken gripper never picks, and what it held was dropped and not planted.
+  claim every gripper, condition in @machine.conditions {
+    if condition is :broken { @machine.grippers[gripper] is none }
   }
 
   // When it's idle, each finished lot has yielded all the complete trays that it can.

@@ -47,6 +47,9 @@ pub type Tray {
   // A tray that's full or empty is never passed off as partial.
   claim if @stage is :released(:partial) { 0 < @seedling_count < @cells.size }
 
+  // A dropped seedling is never taken up again.
+  claim every method except [record_drop] { @drops == old @drops }
+
 pub fn Tray.new(number: Int, lot: Lot, readings: [Reading?]) -> Tray {
   require readings.size == lot.cell_count()
   claim result.number == number and result.lot == lot and result.stage is :ungraded
@@ -155,6 +158,7 @@ pub fn Tray.lift(edit self, cell: Int) -> Seedling? {
 
 pub fn Tray.record_drop(edit self, take picked: Picked) {
   proved require @stage is :donor
+  claim @drops == old @drops + [picked]
 
   @drops.push(picked)
 }
