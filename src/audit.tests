@@ -438,6 +438,32 @@ test "so does a shift whose grippers fail" (bar: Bar, sparse_percent: Percent, s
   shift.close()
 }
 
+// Random faults seldom meet a seedling on its second move, so this aims a slip at each of those.
+test "so does a shift that drops seedlings that were moved before" {
+  lot = pine_lot("north", rows: 2, columns: 4)
+  var shift = Shift(Bar { grippers: each(1..=4), spacing: 1 }, 25, [lot]), slips = 0
+
+  // The first two trays are merged, and the result then gives all that it has to the others.
+  shift.feed(lot, " pine:301 . . . / . . . pine:302")
+  shift.feed(lot, " . pine:303 pine:304 . / . pine:305 . .")
+  expect shift.run(max_steps: 100)
+  for _ in 0..5 {
+    shift.feed(lot, " pine:300 . pine:300 pine:300 / pine:300 pine:300 pine:300 pine:300")
+  }
+
+  while not shift.run(max_steps: 1) {
+    for gripper, label in copy shift.auditor.held {
+      if label.contains("@t1r") and shift.auditor.picked_from == 2 {
+        shift.fault("SLIP", gripper)
+        slips += 1
+      }
+    }
+  }
+
+  expect slips == 2
+  shift.close()
+}
+
 test "so does a full robot that stalls" {
   lots = List.filled_by(50, i => pine_lot("L{i}", rows: 1, columns: 4))
   var rng = random.new(1), shift = Shift(Bar { grippers: 2, spacing: 1 }, 50, lots)
