@@ -14,6 +14,10 @@ const longest_name = "n".repeat(32)
 // Returns the reply's lines of data.
 fn ask(edit connection: listener.Connection, command: Str) -> List<Text> {
   connection.send("{command}\n")
+  read_reply(edit connection)
+}
+
+fn read_reply(edit connection: listener.Connection) -> List<Text> {
   var lines = List<Text>()
   loop {
     line = connection.read_line(1 << 16).utf8_lossy()
@@ -70,6 +74,34 @@ fn send_far_ahead(port: net.Port) {
   }
 }
 
+// Every gripper slips on every pick, so all but one of a full robot's trays are emptied by drops.
+fn drop_every_load(port: net.Port) {
+  socket = net.connect("127.0.0.1", port)
+  var connection = listener.wrap_outgoing(socket.id(), 60s), rng = random.new(1)
+  _ = ask(edit connection, "SETUP 16 2 50")
+  _ = ask(edit connection, "LOT {longest_name} {longest_name} {Int.max_value()} 32 32")
+  for _ in 0..tray_count {
+    _ = ask(edit connection, "TRAY {longest_name} {half_weak_tray(edit rng, 32)}")
+  }
+
+  _ = ask(edit connection, "FINISH {longest_name}")
+  slips = List.filled_by(16, gripper => "SLIP {gripper + 1}\n").join("")
+  loop {
+    connection.send("{slips}STEP\n")
+    for _ in 0..16 { _ = read_reply(edit connection) }
+    if read_reply(edit connection).is_empty() { break }
+  }
+
+  dropped = List
+    .filled_by(tray_count, _ => ask(edit connection, "COLLECT"))
+    .sum(map => map.count(line => line.ends_with(" dropped")))
+  if dropped != (tray_count - 1) * 512 { panic("the maps have the wrong number of drops") }
+
+  fed = tray_count * 1024
+  totals = "SEEDLINGS fed={fed} trays=0 grippers=0 discarded={fed - 512} collected=512"
+  if ask(edit connection, "STATUS").last() != totals { panic("the totals are wrong") }
+}
+
 fn main() {
   program = Env.get("PROGRAM") else panic("PROGRAM isn't set")
   port = settings.port("PORT") else panic("PORT isn't set")
@@ -80,6 +112,7 @@ fn main() {
 
   tasks.each_index(16, client => run_shift(port, if client == 0 { 32 } else { 8 }, client))
   send_far_ahead(port)
+  drop_every_load(port)
 
   // On Windows, :term is a kill.
   stopped = exec.stop(server, :term, 10s)
