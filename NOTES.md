@@ -4,6 +4,9 @@
 - **Is a negative number a whole number?** Here it isn't, so `BREAK -1` gets `bad_number`, as `MAP -1`
   does. A number that's all digits gets `no_such_gripper` however long it is, though `MAP` gives
   `bad_number` for one over 2^63 - 1.
+- **Should a tray's record of drops have a limit?** Here it has none. A tray that's refilled and made
+  the donor again and again keeps every drop until it's collected, so hundreds of thousands of them
+  would use up the connection's 96 MB and end it.
 
 ## Rules that must always hold
 1. No seedling is lost or counted twice. Each is in a tray, in a gripper or recorded as discarded.

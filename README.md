@@ -2,7 +2,8 @@
 
 A TCP server that simulates a nursery robot. Test software feeds in trays. The robot grades them,
 blows out the failures, fills the gaps from a donor tray with a row of linked grippers, and returns
-maps that give the origin of every moved seedling.
+maps that give the origin of every moved seedling. The client can make grippers break or slip, and
+the robot works around them.
 
     stet build
     tmp/main --listen 127.0.0.1:7000
@@ -46,15 +47,18 @@ A command is one line of words, and case matters. Its reply is any number of lin
 
 | Command | What it does |
 |-|-|
-| `SETUP grippers spacing sparse` | Sets the number of grippers, how many columns apart they are, and the percentage full at or below which a tray is sparse. It's only allowed before the first tray. The default is `4 1 50`. |
+| `SETUP grippers spacing sparse` | Sets the number of grippers, how many columns apart they are, and the percentage full at or below which a tray is sparse. It's only allowed before the first tray, and fits a new bar with every gripper working. The default is `4 1 50`. |
 | `LOT name species min-area rows columns` | Declares a seed lot. Its grade is that species, with at least that leaf area in whole mm². |
 | `TRAY lot cells…` | Feeds in a tray, and replies `OK number`. A cell is `species:area`, or `.` if it's empty. The word `/` goes between rows. |
 | `FINISH lot` | Says that no more of the lot is coming, so that the robot can use up what's left. |
-| `STEP` | Does one action and reports it, or replies `OK idle`. The robot only moves on `STEP` and `RUN`. |
-| `RUN` | Steps until there's nothing to do, and ends with `OK idle`. |
+| `STEP` | Does one action and reports it, or replies `OK idle` or `OK stalled`. The robot only moves on `STEP` and `RUN`. |
+| `RUN` | Steps until there's nothing that it can do, and ends with `OK idle` or `OK stalled`. |
 | `COLLECT` | Takes out the released tray with the lowest number and returns its map, or replies `OK none`. |
 | `MAP tray` | Returns the map of a tray that's still in the robot. |
-| `STATUS` | Lists the trays, a `GRIPPER number seedling` line for each loaded gripper, and the totals. |
+| `STATUS` | Lists the trays, a `GRIPPER number seedling` line for each loaded gripper, a `FAULT number broken` or `FAULT number slipping` line for each faulty one, and the totals. |
+| `BREAK gripper` | Makes it broken, until it's repaired. |
+| `SLIP gripper` | Makes it slipping, unless it's broken. It drops one seedling, and is then working again. |
+| `REPAIR gripper` | Makes it working, whatever it was. |
 | `QUIT` | Closes the connection. |
 
 | Action | What happened |
@@ -64,11 +68,15 @@ A command is one line of words, and case matters. Its reply is any number of lin
 | `REQUEUE tray` | The donor went back to wait, as it was fuller than the tray that it would fill. |
 | `PICK tray g2=r2c1 …` | The bar went down once, and these grippers took these cells' seedlings. |
 | `PLANT tray g2=r1c2 …` | The bar went down once, and these grippers planted these cells. |
+| `DROP tray g2=r2c1 …` | These grippers dropped the seedlings that they had picked from these cells of this donor. |
 | `RELEASE tray outcome` | It's ready to collect, as `complete`, `partial` or `empty`. |
 
 A map begins with `TRAY number lot stage seedlings/cells`. The stage is `ungraded`, `waiting`,
 `donor` or an outcome. In a row, `@t2r2c1` marks a seedling that was fed in at tray 2, row 2,
-column 1. The `DISCARD` lines record what was blown out of this tray.
+column 1. The `DISCARD` lines record what was blown out of this tray, as `weak` or `wrong_species`.
+After those come the seedlings that were picked from it and `dropped`, in the order that they fell
+and then by gripper. Each has the cell that it was picked from, and its `@` origin if it had been
+moved before, as in `DISCARD r1c1 pine:550@t2r1c5 dropped`. The totals count them as discarded.
 
 A client may send up to 8 MB ahead of the replies that it has read. With a longer script it has to
 read as it sends, or each side may wait for the other.
@@ -104,17 +112,35 @@ than there are gaps, it leaves behind those that the rehearsal didn't plant.
 So a trip doesn't always have the fewest stops possible. Leaving other seedlings behind, or choosing
 a stop differently, can sometimes save one. Nor does the robot plan beyond that trip.
 
+**Faults.** `BREAK`, `SLIP` and `REPAIR` may come at any time, and move nothing by themselves. A pick
+is chosen as though the broken grippers were missing from the bar, but a slip can't be foreseen.
+Whenever broken or slipping grippers hold seedlings, the next action is that they all drop them. The
+trip goes on with what's still held, and later trips fill the gaps that are left.
+
+With every gripper broken, the robot passes over each lot whose next action is a pick. Once there's
+nothing else to do, it's *stalled* if a pick is waiting, and otherwise *idle*. A repair lets it go on.
+
 ## What's proved
 The proofs begin with a command that has been parsed, and end before its reply is written.
 
 **Seedlings.** These hold whatever is fed in, and whichever moves are chosen.
 - Every seedling that was fed in is in exactly one place: a tray's cell, a gripper or a tray's
-  discards. It keeps its lot, species, leaf area and origin, and only leaves in a collected tray.
+  discards, which include its drops. It keeps its lot, species, leaf area and origin, and only
+  leaves in a collected tray.
 - Nothing is planted into an occupied cell.
 - A tray only holds seedlings of its own lot, and the grippers hold one lot at a time.
 - A tray leaves as complete only if every cell has a seedling that meets the grade.
-- A seedling that meets the grade is never discarded.
+- A seedling that meets the grade is never blown out.
 - The totals are true counts, and add up to the number fed in.
+
+**Faults.**
+- Only the client makes a gripper broken or slipping. A fault or a repair is accepted exactly when
+  its gripper is on the bar. It changes no other gripper, and moves no seedling.
+- Each step drops just the seedlings that broken and slipping grippers held, and no other command
+  drops any. Each is recorded once, on its lot's donor, with the cell that it was picked from, and is
+  never planted.
+- A broken gripper never picks or plants, and no step or `SLIP` mends it. A slip ends with its drop.
+- An accepted `SETUP` leaves every gripper working.
 
 **Commands.**
 - A tray is accepted exactly when its lot is declared and unfinished, it has that lot's rows and
@@ -123,32 +149,36 @@ The proofs begin with a command that has been parsed, and end before its reply i
 - Only `TRAY` adds a tray, only `COLLECT` removes one, and only `FINISH` finishes a lot.
 - A lot is never changed or reopened, and no two lots share a name.
 - `COLLECT` takes the released tray with the lowest number, if there is one, and no other.
-- A `SETUP`, `LOT`, `TRAY` or `FINISH` that the robot refuses changes nothing.
+- A `SETUP`, `LOT`, `TRAY`, `FINISH`, fault or repair that the robot refuses changes nothing.
 
 **Getting the work done.** These hold unless one of the checks below ends the connection.
-- A run can't go on taking actions forever. src/progress.stet says why.
+- A run can't go on taking actions forever, whatever the faults. src/progress.stet says why.
+- The robot only stalls if every gripper is broken and empty.
 - When the robot is idle, its grippers are empty and every tray of a finished lot has been released.
-  Each finished lot has then yielded as many complete trays as its good seedlings can fill.
+  Each finished lot has then yielded as many complete trays as its good, undropped seedlings can
+  fill.
 - When the robot is idle, it has room for a tray or has one to collect, unless its 100 trays are all
   of different lots.
 - A tray only leaves as partial if its lot is finished and it's the last of that lot to be released.
   So a lot has at most one, and it's neither full nor empty.
 
 ## What's checked as it runs
-Nothing is proved of the planner, which chooses the picks and stops. So every trip is checked: a
-gripper only closes on a seedling, a load has a tray with gaps to go to, and each pick and each stop
-moves at least one seedling. A bug there would end that connection.
+All that's proved of the planner, which chooses the picks and stops, is that it picks with no broken
+gripper. So every trip is checked: a gripper only closes on a seedling, a load has a tray with gaps
+to go to, and each pick and each stop moves at least one seedling. A bug there would end that
+connection.
 
 ## What's only tested
 - That those checks never fail, and that the planner always comes to an answer.
 - Which pick and which stops are chosen. Random trips are compared with those of a slow, plain
   planner, in src/plain_planner.tests.
-- Which lot, donor and tray come next, and when the robot waits. src/audit.tests runs random
-  sessions, with up to 32 rows or 32 columns, some that fill the robot, and one with trays of the
-  largest size. Every action has to be the one that src/plain_schedule.tests and the plain planner
-  choose.
-- Reading commands and writing replies, including the rows, columns and origins that a map prints.
-  The audit replays the actions from their text, and checks each collected map and status by them.
+- Which lot, donor and tray come next, when the robot waits, and that a stall has a pick waiting.
+  src/audit.tests runs random sessions, with up to 32 rows or 32 columns, some that fill the robot,
+  some with faults, and one with trays of the largest size. Every action has to be the one that
+  src/plain_schedule.tests and the plain planner choose.
+- Reading commands and writing replies, including the rows, columns and origins that a map prints,
+  the order of its drops, and what a `DROP` line names. The audit replays the actions from their
+  text, and checks each collected map and status by them.
 - Connections: that each has its own robot, the limits on time, on a line's length and on sending
   ahead, turning a client away when the server is full, and shutting down. The time and memory given
   above were measured by hand.
