@@ -349,6 +349,10 @@ pub fn Machine.perform(edit self, action: Action) -> Event {
     if condition is :broken and (old @grippers)[gripper] is none { @grippers[gripper] is none }
   }
 
+  // Until a gripper lets go, it keeps its seedling and the cell that it was picked from.
+  claim action.job is :pick(_)
+    or every gripper, held in @grippers { held is none or held == (old @grippers)[gripper] }
+
   claim if progress.is_useful(old self, action) {
     progress.is_made(old self, self, (old @trays)[action.slot].lot)
   }
