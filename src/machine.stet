@@ -72,9 +72,9 @@ pub type Machine {
   // A lot has one donor at a time, which stays until the trip from it is over.
   claim every lot: Lot { Int(@held_count(lot) > 0) <= @donor_count(lot) <= 1 }
 
-  // Each lot keeps all of its good seedlings in its trays and the grippers, unless they're dropped.
+  // Each lot keeps all of its good seedlings in its trays and the grippers, unless they're lost.
   claim every lot: Lot {
-    good_in(@fed, lot) - @dropped_count(lot)
+    good_in(@fed, lot) - @lost_count(lot)
       == good_in(@trays, lot) + @held_count(lot) + good_in(@collected, lot)
   }
   claim every tray in @collected { tray.stage is :released(_) }
@@ -111,8 +111,8 @@ spec fn good_in(trays: [Tray], lot: Lot) -> Int {
   trays.sum(tray => if tray.lot == lot { tray.good_count() } else { 0 })
 }
 
-spec fn dropped_in(trays: [Tray], lot: Lot) -> Int {
-  trays.sum(tray => if tray.lot == lot { tray.drops.size } else { 0 })
+spec fn lost_in(trays: [Tray], lot: Lot) -> Int {
+  trays.sum(tray => if tray.lot == lot { tray.losses.size } else { 0 })
 }
 
 spec fn released_in(trays: [Tray], lot: Lot, outcome: Outcome) -> Int {
@@ -122,15 +122,15 @@ spec fn released_in(trays: [Tray], lot: Lot, outcome: Outcome) -> Int {
 // How many of the seedlings that were fed in as this lot meet its grade.
 pub spec fn Machine.good_fed(self, lot: Lot) -> Int { good_in(@fed, lot) }
 
-// How many of a lot's seedlings have been dropped, including from trays since collected.
-pub spec fn Machine.dropped_count(self, lot: Lot) -> Int {
-  dropped_in(@trays, lot) + dropped_in(@collected, lot)
+// How many of a lot's seedlings were lost after grading, including from trays since collected.
+pub spec fn Machine.lost_count(self, lot: Lot) -> Int {
+  lost_in(@trays, lot) + lost_in(@collected, lot)
 }
 
-pub spec fn Machine.good_undropped(self, lot: Lot) -> Int {
+pub spec fn Machine.good_left(self, lot: Lot) -> Int {
   claim result >= 0
 
-  @good_fed(lot) - @dropped_count(lot)
+  @good_fed(lot) - @lost_count(lot)
 }
 
 // How many of a lot's trays have been released with this outcome, including those since collected.
@@ -165,16 +165,16 @@ spec fn Machine.losing_among(self, grippers: Int) -> Int {
 // Whether it's recorded as dropped, on the donor of the latest pick's lot.
 pub spec fn Machine.has_dropped(self, picked: Picked) -> Bool {
   any tray in @trays {
-    tray.stage is :donor and @picked_lot == tray.lot and tray.drops.has(picked)
+    tray.stage is :donor and @picked_lot == tray.lot and tray.losses.has(picked.as_drop())
   }
 }
 
-// Once all of a lot's trays are released, its good, undropped seedlings fill all that they can.
+// Once all of a lot's trays are released, the good seedlings that are left fill all that they can.
 pub proof fn yield_is_full(machine: Machine, lot: Lot) {
   require machine.unreleased_count(lot) == 0 and machine.held_count(lot) == 0
 
-  about machine.good_undropped(lot)
-  claim machine.released_count(lot, :complete) == machine.good_undropped(lot) / lot.cell_count()
+  about machine.good_left(lot)
+  claim machine.released_count(lot, :complete) == machine.good_left(lot) / lot.cell_count()
 
   released_trays_hold(machine.trays, lot)
   released_trays_hold(machine.collected, lot)  // Collected trays count toward the yield too.
@@ -277,7 +277,7 @@ pub fn Machine.totals(self) -> Totals {
   claim result.fed == @fed.sum(tray => tray.cells.count(cell => cell is not none))
   claim result.in_trays == @trays.sum(tray => tray.cells.count(cell => cell is not none))
   claim result.in_grippers == @grippers.count(held => held is not none)
-  claim result.discarded == (@trays + @collected).sum(tray => tray.discards.size + tray.drops.size)
+  claim result.discarded == (@trays + @collected).sum(tray => tray.discards.size + tray.losses.size)
 
   Totals {
     fed: @seedlings_fed,
@@ -308,7 +308,7 @@ pub spec fn Machine.allows(self, action: Action) -> Bool {
 spec fn Machine.is_after_drop(self, before: Machine) -> Bool {
   @bar == before.bar
     and (every lot: Lot {
-      @dropped_count(lot) == before.dropped_count(lot) + before.losing_count(lot)
+      @lost_count(lot) == before.lost_count(lot) + before.losing_count(lot)
     })
     and every gripper in 0..@bar.grippers { @is_gripper_after_drop(before, gripper) }
 }
@@ -341,8 +341,7 @@ pub fn Machine.perform(edit self, action: Action) -> Event {
   claim if action.job is :drop {
     @is_after_drop(old self)
   } else {
-    @conditions == old @conditions
-      and every lot: Lot { @dropped_count(lot) == old @dropped_count(lot) }
+    @conditions == old @conditions and every lot: Lot { @lost_count(lot) == old @lost_count(lot) }
   }
 
   claim every gripper, condition in @conditions {
@@ -411,7 +410,7 @@ fn Machine.pick(edit self, slot: Int, pick: Pick) -> List<Transfer> {
   if transfers.is_empty() { panic("a pick takes at least one seedling") }
 
   // The progress is that this lot, and no other, now has a load.
-  prove every each_lot: Lot { @good_undropped(each_lot) == old @good_undropped(each_lot) }
+  prove every each_lot: Lot { @good_left(each_lot) == old @good_left(each_lot) }
   prove every each_lot: Lot { (@held_count(each_lot) > 0) == (each_lot == lot) }
   transfers
 }
@@ -451,7 +450,7 @@ fn Machine.drop(edit self, slot: Int) -> List<Transfer> {
 
   var transfers = List<Transfer>()
   for gripper in 0..@bar.grippers {
-    invariant @trays[slot].drops.size == (old @trays)[slot].drops.size + transfers.size
+    invariant @trays[slot].losses.size == (old @trays)[slot].losses.size + transfers.size
     invariant transfers.size == (old self).losing_among(gripper)
     invariant every earlier in 0..gripper { @is_gripper_after_drop(old self, earlier) }
     invariant transfers.is_empty()
@@ -467,8 +466,8 @@ fn Machine.drop(edit self, slot: Int) -> List<Transfer> {
 
   // The progress is that this lot, and no other, has fewer seedlings left.
   prove every lot: Lot {
-    @dropped_count(lot)
-      == old @dropped_count(lot) + if lot == @trays[slot].lot { transfers.size } else { 0 }
+    @lost_count(lot)
+      == old @lost_count(lot) + if lot == @trays[slot].lot { transfers.size } else { 0 }
   }
 
   transfers

@@ -17,7 +17,7 @@ pub spec fn work_left(machine: Machine, lot: Lot) -> Int {
   before_a_stop = Int(machine.donor_count(lot) == 0) + Int(machine.held_count(lot) == 0)
   (gradings_and_releases * (most_gaps + 2) + fewest_gaps(machine.trays, lot)) * 3
     + before_a_stop
-    + 2 * machine.good_undropped(lot)
+    + 2 * machine.good_left(lot)
 }
 
 // Whether there's less to do for this lot than there was, and no more for any other.

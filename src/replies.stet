@@ -38,9 +38,9 @@ pub fn tray_map(tray: Tray) -> Text {
     lines.add("DISCARD {cell} {seedling_word(seedling)} {defect.name}\n")
   }
 
-  for drop in tray.drops {
-    cell = cell_word(tray.lot, drop.cell)
-    lines.add("DISCARD {cell} {word_in_cell(tray, drop.cell, drop.seedling)} dropped\n")
+  for loss in tray.losses {
+    cell = cell_word(tray.lot, loss.cell)
+    lines.add("DISCARD {cell} {word_in_cell(tray, loss.cell, loss.seedling)} {loss.cause.name}\n")
   }
 
   lines

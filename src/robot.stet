@@ -44,9 +44,7 @@ pub type Robot {
     }
   }
   claim every method except [step] {
-    every lot: Lot {
-      @machine.dropped_count(lot) == old @machine.dropped_count(lot)
-    }
+    every lot: Lot { @machine.lost_count(lot) == old @machine.lost_count(lot) }
   }
 
   // A lot is never changed or reopened.
@@ -167,7 +165,7 @@ pub fn Robot.step(edit self) -> Step {
 
   // The seedlings that are dropped are just those that broken and slipping grippers held.
   claim every lot: Lot {
-    @machine.dropped_count(lot) == old @machine.dropped_count(lot) + old @machine.losing_count(lot)
+    @machine.lost_count(lot) == old @machine.lost_count(lot) + old @machine.losing_count(lot)
   }
 
   // Each goes on the donor's record. A slip is then over, and a break isn't.
@@ -190,8 +188,7 @@ pub fn Robot.step(edit self) -> Step {
     every name, lot in @lots {
       if @policy.finished_lots.has(name) {
         @machine.unreleased_count(lot) == 0
-          and @machine.released_count(lot, :complete)
-            == @machine.good_undropped(lot) / lot.cell_count()
+          and @machine.released_count(lot, :complete) == @machine.good_left(lot) / lot.cell_count()
       }
     }
   }

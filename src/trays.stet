@@ -12,6 +12,14 @@ pub type Outcome = complete | partial | empty
 // A seedling that a gripper took, and the donor's cell that it was taken from.
 pub data Picked { seedling: Seedling, cell: Int }
 
+pub type Cause =
+  | dropped  // A gripper picked it, and then let it fall.
+
+// A seedling that passed the grade and was lost later, and the cell that it was last in.
+pub data Loss { seedling: Seedling, cell: Int, cause: Cause }
+
+pub fn Picked.as_drop(self) -> Loss { Loss { seedling: @seedling, cell: @cell, cause: :dropped } }
+
 pub type Tray {
   pub readonly number: Int,
   pub readonly lot: Lot,
@@ -19,7 +27,7 @@ pub type Tray {
   pub readonly cells: List<Seedling?>,
   pub readonly seedling_count: Int,
   pub readonly discards: List<Seedling> = [],  // What was blown out of this tray.
-  pub readonly drops: List<Picked> = [],       // What was picked from it, and then dropped.
+  pub readonly losses: List<Loss> = [],        // What it has lost since, oldest first.
 }
   claim @cells.size == @lot.cell_count()
   claim @seedling_count == @cells.count(cell => cell is not none)
@@ -47,8 +55,8 @@ pub type Tray {
   // A tray that's full or empty is never passed off as partial.
   claim if @stage is :released(:partial) { 0 < @seedling_count < @cells.size }
 
-  // A dropped seedling is never taken up again.
-  claim every method except [record_drop] { @drops == old @drops }
+  // A lost seedling is never taken up again.
+  claim every method except [record_drop] { @losses == old @losses }
 
 pub fn Tray.new(number: Int, lot: Lot, readings: [Reading?]) -> Tray {
   require readings.size == lot.cell_count()
@@ -93,11 +101,11 @@ pub spec fn Tray.is_as_described(self, rows: [List<Reading?>]) -> Bool {
   }
 }
 
-// How many times a seedling appears here, in a cell or among the discards and drops.
+// How many times a seedling appears here, in a cell or among the discards and losses.
 pub spec fn Tray.copies_of(self, seedling: Seedling) -> Int {
   @cells.count(cell => cell == seedling)
     + @discards.count(discard => discard == seedling)
-    + @drops.count(drop => drop.seedling == seedling)
+    + @losses.count(loss => loss.seedling == seedling)
 }
 
 // How many of its seedlings meet the grade, whether or not they've been graded yet.
@@ -107,8 +115,8 @@ pub spec fn Tray.good_count(self) -> Int {
 
 pub fn Tray.gap_count(self) -> Int { @cells.size - @seedling_count }
 
-// A dropped seedling counts as discarded.
-pub fn Tray.discard_count(self) -> Int { @discards.size + @drops.size }
+// A lost seedling counts as discarded.
+pub fn Tray.discard_count(self) -> Int { @discards.size + @losses.size }
 
 pub fn Tray.is_on_bench(self) -> Bool { @stage is :waiting | :donor }
 
@@ -158,9 +166,9 @@ pub fn Tray.lift(edit self, cell: Int) -> Seedling? {
 
 pub fn Tray.record_drop(edit self, take picked: Picked) {
   proved require @stage is :donor
-  claim @drops == old @drops + [picked]
+  claim @losses == old @losses + [picked.as_drop()]
 
-  @drops.push(picked)
+  @losses.push(picked.as_drop())
 }
 
 // This is the only way into a cell, and every caller has to prove that the cell is empty.
