@@ -17,6 +17,17 @@ pub data Lot { name: Name, species: Name, min_leaf_area: LeafArea, rows: Side, c
 // Cells are numbered from 0, along each row in turn.
 pub fn Lot.cell_count(self) -> Int { @rows * @columns }
 
+// A row and a column, each from 0, which may be outside a tray.
+pub data Spot { row: Int, column: Int }
+
+pub fn Lot.cell_at(self, spot: Spot) -> Int? {
+  if 0 <= spot.row < @rows and 0 <= spot.column < @columns {
+    spot.row * @columns + spot.column
+  } else {
+    none
+  }
+}
+
 // What the client says is growing in a cell.
 pub data Reading { species: Name, leaf_area: LeafArea }
 

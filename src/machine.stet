@@ -249,6 +249,12 @@ pub fn Machine.feed(edit self, lot: Lot, readings: [Reading?]) -> Int {
   @trays_fed
 }
 
+pub fn Machine.cull(edit self, slot: Int, cell: Int) {
+  proved require @trays.get(slot) is some(tray) and tray.can_cull(cell)
+
+  @trays[slot].cull(cell)
+}
+
 // Removes the released tray that was fed in first.
 pub fn Machine.collect(edit self) -> Tray? {
   claim (result is not none) == (old @trays).any(tray => tray.stage is :released(_))

@@ -1,6 +1,6 @@
 // Parses a line into a command. README.md lists the commands.
 import ./bar { Bar, Condition }
-import ./lots { LeafArea, Lot, Name, Reading, Side }
+import ./lots { LeafArea, Lot, Name, Reading, Side, Spot }
 import ./refusal { Refusal }
 import ./schedule { Percent }
 
@@ -10,6 +10,7 @@ pub type Command =
   | feed(lot: Name, rows: List<List<Reading?>>)
   | finish_lot(Name)
   | set_condition(gripper: Int, condition: Condition)
+  | cull(tray: Int, spot: Spot?)
   | map(tray: Int)
   | step
   | run
@@ -35,6 +36,7 @@ pub fn parse(line: [u8]) -> Command {
     ["BREAK", gripper] => :set_condition(parse_gripper(gripper), :broken)
     ["SLIP", gripper] => :set_condition(parse_gripper(gripper), :slipping)
     ["REPAIR", gripper] => :set_condition(parse_gripper(gripper), :working)
+    ["CULL", tray, cell] => :cull(parse_number(tray), parse_spot(cell))
     ["MAP", tray] => :map(parse_number(tray))
     ["STEP"] => :step
     ["RUN"] => :run
@@ -48,7 +50,7 @@ pub fn parse(line: [u8]) -> Command {
 
 fn is_command(word: Str) -> Bool {
   word is "SETUP" | "LOT" | "TRAY" | "FINISH" | "MAP" | "STEP" | "RUN" | "COLLECT" | "STATUS"
-    | "BREAK" | "SLIP" | "REPAIR" | "QUIT"
+    | "BREAK" | "SLIP" | "REPAIR" | "CULL" | "QUIT"
 }
 
 fn parse_bar(grippers_word: Str, spacing_word: Str) -> Bar {
@@ -66,6 +68,12 @@ fn parse_cell(word: Str) -> Reading? {
   if word == "." { return none }
   (species, some(leaf_area)) = word.cut(':') else fail Refusal.bad_cell
   Reading { species: parse_name(species), leaf_area: parse_leaf_area(leaf_area) }
+}
+
+// Reads a word such as r2c3. Any other is left for the robot to refuse, once it has found the tray.
+fn parse_spot(word: Str) -> Spot? {
+  (row, some(column)) = (try word.strip_prefix("r")).cut('c') else return none
+  Spot { row: (try row.parse_digits(10)) - 1, column: (try column.parse_digits(10)) - 1 }
 }
 
 fn parse_name(word: Str) -> Name { Name.of(word) else fail Refusal.bad_name }

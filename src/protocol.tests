@@ -42,6 +42,16 @@ test "a fault or a repair names one gripper, by a whole number" {
   expect parse("{command} 99999999999999999999") fails :no_such_gripper
 }
 
+test "a cull names a tray as a map does, and then a row and a column" {
+  expect parse("CULL 7 {each("r2c13", "r02c013")}") == :cull(7, Spot { row: 1, column: 12 })
+  expect parse("CULL{each("", " 1", " x", " 1 r1c1 r1c2")}") fails :bad_arguments
+  expect parse("CULL {each("x", "-1", "9223372036854775808")} pine") fails :bad_number
+
+  word = each("pine", "R1C1", "rc", "r1", "r1c", "rc1", "1c1", "r-1c1", "r1c+1", "r1c1c1", "t1r1c1")
+  expect parse("CULL 7 {word}") == :cull(7, none)
+  expect parse("CULL 7 r1c99999999999999999999") == :cull(7, none)
+}
+
 test "a line that isn't a command is refused" {
   expect parse(each("", "lot", "HELLO 1")) fails :unknown_command
   expect parse([0xff]) fails :unknown_command

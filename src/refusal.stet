@@ -14,4 +14,6 @@ pub table Refusal | explanation: Str {
   too_many_trays  | "the robot has no room for another tray"
   no_such_tray    | "no tray in the robot has that number"
   no_such_gripper | "no gripper on the bar has that number"
+  no_such_cell    | "the tray has no cell of that name"
+  cannot_cull     | "the cell is empty, or the tray is ungraded or would not match its outcome"
 }

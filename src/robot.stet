@@ -1,6 +1,6 @@
 // One client's robot, and the commands that change it. A refused command changes nothing.
 import ./bar { Bar, Condition }
-import ./lots { Lot, Name, Reading }
+import ./lots { Lot, Name, Reading, Spot }
 import ./machine { Event, Machine, max_trays }
 import ./progress
 import ./refusal { Refusal }
@@ -37,13 +37,13 @@ pub type Robot {
     every name in @policy.finished_lots { (old @policy.finished_lots).has(name) }
   }
 
-  // Only the client causes a fault, and only a step drops a seedling.
+  // Only the client causes a fault, and only a step or a cull loses a seedling.
   claim every method except [set_condition] {
     every gripper, condition in @machine.conditions {
       condition is :working or (old @machine.conditions).get(gripper) == condition
     }
   }
-  claim every method except [step] {
+  claim every method except [step, cull] {
     every lot: Lot { @machine.lost_count(lot) == old @machine.lost_count(lot) }
   }
 
@@ -145,6 +145,15 @@ pub fn Robot.set_condition(edit self, gripper: Int, condition: Condition) {
 
   if gripper < 0 or gripper >= @machine.bar.grippers { fail Refusal.no_such_gripper }
   @machine.set_condition(gripper, condition)
+}
+
+// The spot is none if the client's word wasn't a row and a column.
+pub fn Robot.cull(edit self, number: Int, spot: Spot?) {
+  slot = @machine.trays.find_where(tray => tray.number == number) else fail Refusal.no_such_tray
+  named = spot else fail Refusal.no_such_cell
+  cell = @machine.trays[slot].lot.cell_at(named) else fail Refusal.no_such_cell
+  if not @machine.trays[slot].can_cull(cell) { fail Refusal.cannot_cull }
+  @machine.cull(slot, cell)
 }
 
 spec fn Robot.work_left(self) -> Int {

@@ -69,6 +69,10 @@ fn respond(edit connection: listener.Connection, edit robot: Robot, command: Com
       robot.set_condition(gripper, condition)
       "OK\n"
     }
+    :cull(tray, spot) => {
+      robot.cull(tray, spot)
+      "OK\n"
+    }
     :map(tray) => "{replies.tray_map(robot.tray(tray))}OK\n"
     :step => if step(edit connection, edit robot) is some(pause) {
       "OK {pause.name}\n"

@@ -14,6 +14,7 @@ pub data Picked { seedling: Seedling, cell: Int }
 
 pub type Cause =
   | dropped  // A gripper picked it, and then let it fall.
+  | culled   // An inspector pulled it out by hand.
 
 // A seedling that passed the grade and was lost later, and the cell that it was last in.
 pub data Loss { seedling: Seedling, cell: Int, cause: Cause }
@@ -56,7 +57,7 @@ pub type Tray {
   claim if @stage is :released(:partial) { 0 < @seedling_count < @cells.size }
 
   // A lost seedling is never taken up again.
-  claim every method except [record_drop] { @losses == old @losses }
+  claim every method except [record_drop, cull] { @losses == old @losses }
 
 pub fn Tray.new(number: Int, lot: Lot, readings: [Reading?]) -> Tray {
   require readings.size == lot.cell_count()
@@ -169,6 +170,24 @@ pub fn Tray.record_drop(edit self, take picked: Picked) {
   claim @losses == old @losses + [picked.as_drop()]
 
   @losses.push(picked.as_drop())
+}
+
+// A released tray's outcome has to stay true, so a complete one keeps all of its seedlings, and a
+// partial one keeps its last.
+pub fn Tray.can_cull(self, cell: Int) -> Bool {
+  @cells.get(cell) is some(some(_)) and match @stage {
+    :waiting | :donor => true
+    :released(:partial) => @seedling_count > 1
+    :ungraded | :released(:complete) | :released(:empty) => false
+  }
+}
+
+pub fn Tray.cull(edit self, cell: Int) {
+  proved require @can_cull(cell)
+
+  seedling = @cells[cell].take() else panic("only a seedling is culled")
+  @seedling_count -= 1
+  @losses.push(Loss { seedling, cell, cause: :culled })
 }
 
 // This is the only way into a cell, and every caller has to prove that the cell is empty.
