@@ -593,6 +593,21 @@ test "a partial tray can be culled, down to its last seedling" with scenarios {
   })
 }
 
+test "a seedling that's moved back to its first cell still shows its origin" with scenarios {
+  with_server(() => {
+    _ = send("SETUP 1 1 50\nLOT P pine 1 1 6\nTRAY P . . . pine:1 pine:2 pine:3")
+    _ = send("TRAY P pine:4 pine:5 pine:6 . . .\nFINISH P\n{steps(5)}")
+    expect send("CULL 1 r1c4\nCULL 1 r1c5\nCULL 1 r1c6") == ["OK", "OK", "OK"]
+    expect send("RUN") == [
+      "REQUEUE 2", "DONOR 1 sparse", "PICK 1 g1=r1c1", "PLANT 2 g1=r1c1", "RELEASE 1 empty",
+      "RELEASE 2 partial", "OK idle",
+    ]
+    expect send("MAP 2")
+      == ["TRAY 2 P partial 3/6", "ROW 1 pine:4@t2r1c1 pine:5 pine:6 . . .", "OK"]
+    expect send("CULL 2 r1c1\nMAP 2").last_items(2) == ["DISCARD r1c1 pine:4@t2r1c1 culled", "OK"]
+  })
+}
+
 test "each connection has a robot of its own" with scenarios {
   with_server(() => {
     lot = "LOT P27 pine 300 2 4"

@@ -1,5 +1,5 @@
 // Writes the lines of data that go in replies. On the wire, everything is numbered from 1.
-import ./lots { Lot, Place, Seedling }
+import ./lots { Lot, Seedling }
 import ./machine { Event, Machine, Transfer }
 import ./trays { Stage, Tray }
 
@@ -87,9 +87,9 @@ fn contents_word(tray: Tray, cell: Int) -> Text {
   word_in_cell(tray, cell, seedling)
 }
 
-// It only gives the origin of a seedling that was fed in somewhere else.
+// It only gives the origin of a seedling that has been moved.
 fn word_in_cell(tray: Tray, cell: Int, seedling: Seedling) -> Text {
-  if seedling.origin == Place { tray: tray.number, cell } { return seedling_word(seedling) }
+  if not tray.was_moved_to(cell, seedling) { return seedling_word(seedling) }
   moved_seedling_word(tray.lot, seedling)
 }
 

@@ -29,6 +29,7 @@ pub type Tray {
   pub readonly seedling_count: Int,
   pub readonly discards: List<Seedling> = [],  // What was blown out of this tray.
   pub readonly losses: List<Loss> = [],        // What it has lost since, oldest first.
+  returned_cells: List<Int> = [],              // Their own seedlings left, and were planted back.
 }
   claim @cells.size == @lot.cell_count()
   claim @seedling_count == @cells.count(cell => cell is not none)
@@ -116,6 +117,11 @@ pub spec fn Tray.good_count(self) -> Int {
 
 pub fn Tray.gap_count(self) -> Int { @cells.size - @seedling_count }
 
+// Whether a seedling that's in this cell, or was lost from it, had been planted there.
+pub fn Tray.was_moved_to(self, cell: Int, seedling: Seedling) -> Bool {
+  seedling.origin != Place { tray: @number, cell } or @returned_cells.has(cell)
+}
+
 // A lost seedling counts as discarded.
 pub fn Tray.discard_count(self) -> Int { @discards.size + @losses.size }
 
@@ -195,6 +201,7 @@ pub fn Tray.plant(edit self, cell: Int, take seedling: Seedling) {
   proved require 0 <= cell < @cells.size and @cells[cell] is none
   proved require @stage is :waiting and @lot.accepts(seedling)
 
+  if not @was_moved_to(cell, seedling) { @returned_cells.push(cell) }
   @cells[cell] = seedling
   @seedling_count += 1
 }
