@@ -23,18 +23,18 @@ type Auditor {
   bar: Bar,
   schedule: PlainSchedule,
   trays: Map<Int, AuditedTray> = Map(),
+  moved: Set<Text> = Set(),      // The labels of those that have been planted.
   held: Map<Int, Text> = Map(),  // Labels, by gripper.
   held_lot: Text = "",
   picked_from: Int = 0,
   picked_cells: Map<Int, Text> = Map(),  // By gripper.
   broken: Set<Int> = Set(),
   slipping: Set<Int> = Set(),
-  tray_to_fill: Int? = none,
   stops_left: List<Visit> = [],
   fed: Int = 0,
   discarded: Int = 0,
   collected: Int = 0,
-  good_by_lot: Map<Text, Int> = Map(),  // Less those that were dropped.
+  good_by_lot: Map<Text, Int> = Map(),  // Less those that were dropped or culled.
   outcomes_by_lot: Map<Text, List<Text>> = Map(),
 }
 
@@ -54,7 +54,19 @@ fn Auditor.note_tray(edit self, number: Int, lot: Lot, description: Str) {
   @trays[number] = tray
 }
 
-fn Auditor.target(self) -> Int { @tray_to_fill else panic("a trip has no tray to fill") }
+fn Auditor.shown(self, label: Str) -> Text {
+  if @moved.has(label) { label } else { label.cut('@').0 }
+}
+
+// The tray that a load goes to.
+fn Auditor.target(self) -> Int { plain_schedule.tray_for_stop(@listed_trays(), @held_lot) }
+
+// Works out the rest of a trip afresh, after something that the pick didn't foresee.
+fn Auditor.replan_stops(edit self) {
+  if @held.is_empty() { return }
+  load = @held.keys().sorted().map(gripper => gripper - 1)
+  @stops_left = plain_stops(@bar, load, @trays[@target()].picture())
+}
 
 fn Auditor.note_fault(edit self, command: Str, gripper: Int) {
   @slipping.swap_remove(gripper)
@@ -82,14 +94,8 @@ fn Auditor.listed_trays(self) -> List<ListedTray> {
 
 // Returns none if the robot should be idle or stalled.
 fn Auditor.due_decision(self) -> Decision? {
-  if not @due_to_drop().is_empty() {
-    return Decision { words: "DROP {@picked_from}", tray_to_fill: @target() }
-  }
-
-  if not @held.is_empty() {
-    return Decision { words: "PLANT {@target()}", tray_to_fill: @target() }
-  }
-
+  if not @due_to_drop().is_empty() { return Decision { words: "DROP {@picked_from}" } }
+  if not @held.is_empty() { return Decision { words: "PLANT {@target()}" } }
   @schedule.decide(@listed_trays(), can_pick: @broken.size < @bar.grippers)
 }
 
@@ -102,7 +108,6 @@ fn Auditor.note_pause(self, word: Str) {
 fn Auditor.note_event(edit self, line: Str) {
   due = @due_decision() else panic("the robot should have paused")
   expect "{line.trim()} ".starts_with("{due.words} ")
-  @tray_to_fill = due.tray_to_fill
 
   words = line.words().list()
   number = number_in(words[1])
@@ -113,7 +118,8 @@ fn Auditor.note_event(edit self, line: Str) {
     "REQUEUE" => expect replace(edit @trays[number].stage, "waiting") == "donor"
     "PICK" => {
       unbroken = all_grippers(@bar).filter(gripper => not @broken.has(gripper + 1))
-      trip = plain_trip(@bar, unbroken, @trays[number].picture(), @trays[@target()].picture())
+      target = due.tray_to_fill else panic("a pick has no tray to fill")
+      trip = plain_trip(@bar, unbroken, @trays[number].picture(), @trays[target].picture())
       expect words[2..].join(" ") == visit_words(@bar, trip.pick)
       @stops_left = trip.stops
       @note_pick(number, linked_transfers(@bar, words[2..]))
@@ -124,8 +130,7 @@ fn Auditor.note_event(edit self, line: Str) {
     }
     "DROP" => {
       @note_drop(number, words[2..].join(" "))
-      load = @held.keys().sorted().map(gripper => gripper - 1)
-      @stops_left = plain_stops(@bar, load, @trays[@target()].picture())
+      @replan_stops()
     }
     "RELEASE" => @note_release(number, words[2])
     else => panic("there's no such event")
@@ -197,6 +202,7 @@ fn Auditor.note_planting(edit self, number: Int, transfers: Map<Int, Text>) {
   for gripper, cell in transfers {
     expect not tray.labels.has(cell) and not @broken.has(gripper)
     tray.labels[cell] = @held.swap_remove(gripper) else panic("an empty gripper opened")
+    @moved.add(tray.labels[cell])
   }
 }
 
@@ -206,13 +212,26 @@ fn Auditor.note_drop(edit self, number: Int, transfers: Str) {
   for gripper in grippers {
     cell = @picked_cells[gripper]
     label = @held.swap_remove(gripper) else panic("an empty gripper dropped")
-    word = label.trim_suffix("@t{number}{cell}")
-    @trays[number].discard_lines.push("DISCARD {cell} {word} dropped\n")
+    @trays[number].discard_lines.push("DISCARD {cell} {@shown(label)} dropped\n")
     @slipping.swap_remove(gripper)
   }
 
   @discarded += grippers.size
   @good_by_lot[@held_lot] -= grippers.size
+}
+
+// Returns whether the cull should be accepted.
+fn Auditor.note_cull(edit self, number: Int, cell: Str) -> Bool {
+  edit tray = @trays[number]
+  if tray.stage is "ungraded" | "complete" { return false }
+  if tray.stage == "partial" and tray.labels.size == 1 { return false }
+
+  label = tray.labels.swap_remove(cell) else return false
+  @good_by_lot[tray.lot.name] -= 1
+  @discarded += 1
+  @trays[number].discard_lines.push("DISCARD {cell} {@shown(label)} culled\n")
+  @replan_stops()
+  true
 }
 
 fn Auditor.note_release(edit self, number: Int, outcome: Str) {
@@ -242,7 +261,7 @@ fn Auditor.note_collection(edit self, map: Str) {
     expected.add("ROW {row}")
     for column in 1..=tray.lot.columns {
       label = tray.labels.get("r{row}c{column}") else "."
-      expected.add(" {label.trim_suffix("@t{number}r{row}c{column}")}")
+      expected.add(" {@shown(label)}")
     }
 
     expected.add("\n")
@@ -298,6 +317,15 @@ fn Shift.fault(edit self, command: Str, number: Int) {
     protocol.parse("{command} {number}") else panic("it's a fault or a repair")
   @robot.set_condition(gripper, condition)
   @auditor.note_fault(command, number)
+}
+
+fn Shift.cull(edit self, number: Int, cell: Str) {
+  :cull(tray, spot) = protocol.parse("CULL {number} {cell}") else panic("it's a cull")
+  if @auditor.note_cull(number, cell) {
+    @robot.cull(tray, spot)
+  } else {
+    expect @robot.cull(tray, spot) fails :cannot_cull
+  }
 }
 
 // Returns whether the robot became idle or stalled.
@@ -362,6 +390,18 @@ fn Shift.work_with_faults(edit self, edit rng: random.Rng, rounds: Int) {
 
   // One gripper is enough to finish with.
   @fault("REPAIR", 1 + rng.below(grippers))
+}
+
+// Tries to cull from any tray that's in the robot: one cell, or about half of them.
+fn Shift.inspect(edit self, edit rng: random.Rng) {
+  numbers = @auditor.trays.keys()
+  number = rng.choice(numbers) else return
+  lot = @auditor.trays[number].lot
+  for _ in 0..if rng.below(4) == 0 { lot.rows * lot.columns } else { 1 } {
+    @cull(number, "r{1 + rng.below(lot.rows)}c{1 + rng.below(lot.columns)}")
+  }
+
+  expect replies.status(@robot.machine) == @auditor.status()
 }
 
 // Finishes every lot, empties the robot, and checks what each lot yielded.
@@ -474,5 +514,34 @@ test "so does a full robot that stalls" {
   expect shift.robot.step() is :paused(:stalled) and shift.auditor.released_numbers().is_empty()
   shift.fault("REPAIR", 2)
   shift.work_with_faults(edit rng, rounds: 40)
+  shift.close()
+}
+
+test "so does a shift with culls and faults" (bar: Bar, sparse_percent: Percent, seed: u32) {
+  var rng = random.new(seed)
+  north = pine_lot("north", rows: 1 + rng.below(3), columns: 1 + rng.below(8))
+  var shift = Shift(bar, sparse_percent, [north, pine_lot("wide", rows: 1, columns: 32)])
+  for _ in 0..40 {
+    shift.work_with_faults(edit rng, rounds: 1)
+    shift.inspect(edit rng)
+  }
+
+  shift.close()
+}
+
+// Trays that are about equally full change places with a cull or two. So trips turn, donors go back
+// to wait, and seedlings come home.
+test "so does a shift that's inspected after each action" (bar: Bar, seed: u32) {
+  var rng = random.new(seed)
+  lot = pine_lot("north", rows: 2, columns: 6)
+  var shift = Shift(bar, 50, [lot])
+  for _ in 0..2 + rng.below(3) {
+    var cells = List.filled_by(12, cell => if cell < 7 { " pine:300" } else { " ." })
+    rng.shuffle(edit cells)
+    shift.feed(lot, cells.chunks(6).map(row => row.join("")).join(" /"))
+  }
+
+  shift.finish(lot)
+  while not shift.run(max_steps: 1) { shift.inspect(edit rng) }
   shift.close()
 }

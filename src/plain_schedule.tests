@@ -31,6 +31,12 @@ pub fn PlainSchedule.decide(self, trays: [ListedTray], can_pick: Bool) -> Decisi
   none
 }
 
+// Each stop goes to the lot's fullest waiting tray, even in the middle of a trip.
+pub fn tray_for_stop(trays: [ListedTray], lot: Str) -> Int {
+  waiting = trays.filter(tray => tray.lot == lot and tray.stage == "waiting")
+  waiting.min_by(tray => (-tray.seedlings, tray.number))?.number else panic("a load has no tray")
+}
+
 fn PlainSchedule.decide_for_lot(self, bench: [ListedTray], is_crowded: Bool) -> Decision? {
   is_finished = @finished.has(bench[0].lot)
   if is_finished and bench is [last] { return Decision { words: "RELEASE {last.number} partial" } }
