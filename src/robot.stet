@@ -149,6 +149,33 @@ pub fn Robot.set_condition(edit self, gripper: Int, condition: Condition) {
 
 // The spot is none if the client's word wasn't a row and a column.
 pub fn Robot.cull(edit self, number: Int, spot: Spot?) {
+  // Any seedling in a graded tray can be culled, unless that would make the tray's outcome false.
+  claim succeeds == any tray in old @machine.trays {
+    tray.number == number
+      and spot is some(at)
+      and 0 <= at.row < tray.lot.rows
+      and 0 <= at.column < tray.lot.columns
+      and tray.cells.get(at.row * tray.lot.columns + at.column) is some(some(_))
+      and tray.stage is not :ungraded | :released(:complete)
+      and not (tray.stage is :released(:partial) and tray.seedling_count == 1)
+  }
+
+  claim if fails { identical(self, old self) }
+
+  // It takes just the seedling that was named, and records it on that tray.
+  claim @machine.grippers == old @machine.grippers
+    and @machine.conditions == old @machine.conditions
+  claim if succeeds {
+    every each_slot, before in old @machine.trays {
+      after = @machine.trays[each_slot]
+      if before.number == number and spot is some(at) {
+        after.is_after_cull(before, at.row * before.lot.columns + at.column)
+      } else {
+        after == before
+      }
+    }
+  }
+
   slot = @machine.trays.find_where(tray => tray.number == number) else fail Refusal.no_such_tray
   named = spot else fail Refusal.no_such_cell
   cell = @machine.trays[slot].lot.cell_at(named) else fail Refusal.no_such_cell

@@ -188,8 +188,20 @@ pub fn Tray.can_cull(self, cell: Int) -> Bool {
   }
 }
 
+// Whether that cell's seedling has gone to the end of the record, and no other has moved.
+pub spec fn Tray.is_after_cull(self, before: Tray, cell: Int) -> Bool {
+  some(some(seedling)) = before.cells.get(cell) else return false
+  @cells == before.cells.with_item_at(cell, none)
+    and @losses == before.losses + [Loss { seedling, cell, cause: :culled }]
+    and @discards == before.discards
+    and @number == before.number
+    and @lot == before.lot
+    and @stage == before.stage
+}
+
 pub fn Tray.cull(edit self, cell: Int) {
   proved require @can_cull(cell)
+  claim @is_after_cull(old self, cell)
 
   seedling = @cells[cell].take() else panic("only a seedling is culled")
   @seedling_count -= 1
