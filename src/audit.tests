@@ -529,8 +529,8 @@ test "so does a shift with culls and faults" (bar: Bar, sparse_percent: Percent,
   shift.close()
 }
 
-// Trays that are about equally full change places with a cull or two. So trips turn, donors go back
-// to wait, and seedlings come home.
+// Trays that are about equally full change places with a cull or two. So trips turn, and donors go
+// back to wait.
 test "so does a shift that's inspected after each action" (bar: Bar, seed: u32) {
   var rng = random.new(seed)
   lot = pine_lot("north", rows: 2, columns: 6)
@@ -543,5 +543,30 @@ test "so does a shift that's inspected after each action" (bar: Bar, seed: u32) 
 
   shift.finish(lot)
   while not shift.run(max_steps: 1) { shift.inspect(edit rng) }
+  shift.close()
+}
+
+// Random culls seldom send a seedling back to its first cell, so these are aimed to.
+test "so does a shift that drops a seedling that came home" {
+  lot = pine_lot("north", rows: 1, columns: 6)
+  var shift = Shift(Bar { grippers: 1, spacing: 1 }, 50, [lot])
+  shift.feed(lot, " . . pine:300 pine:301 pine:302 pine:303")
+  shift.feed(lot, " pine:304 pine:305 pine:306 . . .")
+  _ = shift.run(max_steps: 5)
+  expect shift.auditor.trays[1].labels["r1c1"] == "pine:304@t2r1c1"
+  for column in 3..=6 { shift.cull(1, "r1c{column}") }
+
+  // Two more trays crowd the lot, so the first gives back what it was given.
+  shift.feed(lot, " pine:300 . . . . .")
+  shift.feed(lot, " pine:300 . . . . .")
+  _ = shift.run(max_steps: 6)
+  expect shift.auditor.trays[2].labels["r1c1"] == "pine:304@t2r1c1"
+
+  // Then the second is the donor again.
+  for tray in 3..=4 { shift.cull(tray, "r1c1") }
+  shift.feed(lot, " pine:300 pine:300 pine:300 pine:300 pine:300 .")
+  shift.fault("SLIP", 1)
+  expect shift.run(max_steps: 100)
+  expect shift.auditor.trays[2].discard_lines == ["DISCARD r1c1 pine:304@t2r1c1 dropped\n"]
   shift.close()
 }
