@@ -102,6 +102,40 @@ fn drop_every_load(port: net.Port) {
   if ask(edit connection, "STATUS").last() != totals { panic("the totals are wrong") }
 }
 
+// Every cell of a full robot's trays is culled, while the grippers hold a load.
+fn cull_every_cell(port: net.Port) {
+  socket = net.connect("127.0.0.1", port)
+  var connection = listener.wrap_outgoing(socket.id(), 60s)
+  _ = ask(edit connection, "LOT {longest_name} {longest_name} {Int.max_value()} 32 32")
+
+  // Only the last cell is empty, so the load is one seedling, from the second tray's first cell.
+  var cells = List.filled(1024, "{longest_name}:{Int.max_value()}")
+  cells[1023] = "."
+  tray = "TRAY {longest_name} {cells.chunks(32).map(row => row.join(" ")).join(" / ")}"
+  for _ in 0..tray_count { _ = ask(edit connection, tray) }
+  for _ in 0..tray_count + 2 { _ = ask(edit connection, "STEP") }
+
+  for number in 1..=tray_count {
+    first = Int(number == 2)
+    for cell in first..1023 {
+      connection.send("CULL {number} r{cell / 32 + 1}c{cell % 32 + 1}\n")
+    }
+
+    for _ in first..1023 { _ = read_reply(edit connection) }
+  }
+
+  _ = ask(edit connection, "FINISH {longest_name}")
+  _ = ask(edit connection, "RUN")
+  fed = tray_count * 1023
+  culled = List
+    .filled_by(tray_count, _ => ask(edit connection, "COLLECT"))
+    .sum(map => map.count(line => line.ends_with(" culled")))
+  if culled != fed - 1 { panic("the maps have the wrong number of culls") }
+
+  totals = "SEEDLINGS fed={fed} trays=0 grippers=0 discarded={fed - 1} collected=1"
+  if ask(edit connection, "STATUS").last() != totals { panic("the totals are wrong") }
+}
+
 fn main() {
   program = Env.get("PROGRAM") else panic("PROGRAM isn't set")
   port = settings.port("PORT") else panic("PORT isn't set")
@@ -113,6 +147,7 @@ fn main() {
   tasks.each_index(16, client => run_shift(port, if client == 0 { 32 } else { 8 }, client))
   send_far_ahead(port)
   drop_every_load(port)
+  cull_every_cell(port)
 
   // On Windows, :term is a kill.
   stopped = exec.stop(server, :term, 10s)
