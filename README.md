@@ -3,7 +3,7 @@
 A TCP server that simulates a nursery robot. Test software feeds in trays. The robot grades them,
 blows out the failures, fills the gaps from a donor tray with a row of linked grippers, and returns
 maps that give the origin of every moved seedling. The client can make grippers break or slip, and
-the robot works around them.
+the robot works around them. It can also cull a seedling by hand, as an inspector would.
 
     stet build
     tmp/main --listen 127.0.0.1:7000
@@ -59,6 +59,7 @@ A command is one line of words, and case matters. Its reply is any number of lin
 | `BREAK gripper` | Makes it broken, until it's repaired. |
 | `SLIP gripper` | Makes it slipping, unless it's broken. It drops one seedling, and is then working again. |
 | `REPAIR gripper` | Makes it working, whatever it was. |
+| `CULL tray cell` | Takes the seedling out of a cell such as `r2c3`, and discards it. |
 | `QUIT` | Closes the connection. |
 
 | Action | What happened |
@@ -74,9 +75,10 @@ A command is one line of words, and case matters. Its reply is any number of lin
 A map begins with `TRAY number lot stage seedlings/cells`. The stage is `ungraded`, `waiting`,
 `donor` or an outcome. In a row, `@t2r2c1` marks a seedling that was fed in at tray 2, row 2,
 column 1. The `DISCARD` lines record what was blown out of this tray, as `weak` or `wrong_species`.
-After those come the seedlings that were picked from it and `dropped`, in the order that they fell
-and then by gripper. Each has the cell that it was picked from, and its `@` origin if it had been
-moved before, as in `DISCARD r1c1 pine:550@t2r1c5 dropped`. The totals count them as discarded.
+After those come the seedlings that were `culled` from it, or picked from it and `dropped`, in the
+order that those happened, and within one drop by gripper. Each has the cell that it was taken from,
+and its `@` origin if it had been moved before, as in `DISCARD r1c1 pine:550@t2r1c5 dropped`. The
+totals count them as discarded.
 
 A client may send up to 8 MB ahead of the replies that it has read. With a longer script it has to
 read as it sends, or each side may wait for the other.
@@ -89,6 +91,9 @@ to go on reading a long reply, and is then cut off with no `BYE`.
 A robot takes 1,000 lots, and holds 100 uncollected trays of up to 32 by 32 cells. It has up to 16
 grippers, which span at most 32 columns. A name is up to 32 letters, digits, hyphens and
 underscores, and a line up to 64 KB. The largest `RUN` takes about 2 seconds and 25 MB.
+
+A tray's records of drops and culls have no limit of their own, and are kept until it's collected.
+The connection's 96 MB of memory bounds both, and the connection ends if that's used up.
 
 ## How the robot decides
 **Trays.** Within a lot, it fills the fullest tray first. When it needs a donor, it takes the
@@ -120,13 +125,21 @@ trip goes on with what's still held, and later trips fill the gaps that are left
 With every gripper broken, the robot passes over each lot whose next action is a pick. Once there's
 nothing else to do, it's *stalled* if a pick is waiting, and otherwise *idle*. A repair lets it go on.
 
+**Culls.** `CULL` may come between any two actions, and does nothing but take out that seedling,
+which no longer counts as meeting the grade. Its gap is like any other. Each stop goes to the lot's
+fullest waiting tray, so a cull can turn a trip to another tray.
+
+A tray's number is refused as for `MAP`, and then a word that isn't one of its cells gets
+`no_such_cell`. A cull gets `cannot_cull` if the cell is empty, if the tray is ungraded or has been
+released as complete, or if it's the last seedling of a tray that has been released as partial.
+
 ## What's proved
 The proofs begin with a command that has been parsed, and end before its reply is written.
 
 **Seedlings.** These hold whatever is fed in, and whichever moves are chosen.
 - Every seedling that was fed in is in exactly one place: a tray's cell, a gripper or a tray's
-  discards, which include its drops. It keeps its lot, species, leaf area and origin, and only
-  leaves in a collected tray.
+  discards, which include its drops and culls. It keeps its lot, species, leaf area and origin, and
+  only leaves in a collected tray.
 - Nothing is planted into an occupied cell.
 - A tray only holds seedlings of its own lot, and the grippers hold one lot at a time.
 - A tray leaves as complete only if every cell has a seedling that meets the grade.
@@ -142,6 +155,13 @@ The proofs begin with a command that has been parsed, and end before its reply i
 - A broken gripper never picks or plants, and no step or `SLIP` mends it. A slip ends with its drop.
 - An accepted `SETUP` leaves every gripper working.
 
+**Culls.**
+- A cull is accepted exactly when its cell has a seedling and its tray is graded, unless the tray
+  has been released as complete, or as partial and that's its last seedling.
+- It takes just that seedling, and changes no other cell, no tray's stage and no gripper.
+- The seedling is recorded once, at the end of that tray's record, with its cell and its origin. It's
+  never planted.
+
 **Commands.**
 - A tray is accepted exactly when its lot is declared and unfinished, it has that lot's rows and
   columns, and the robot holds fewer than 100. It gets the next number and the lot that was named.
@@ -149,14 +169,14 @@ The proofs begin with a command that has been parsed, and end before its reply i
 - Only `TRAY` adds a tray, only `COLLECT` removes one, and only `FINISH` finishes a lot.
 - A lot is never changed or reopened, and no two lots share a name.
 - `COLLECT` takes the released tray with the lowest number, if there is one, and no other.
-- A `SETUP`, `LOT`, `TRAY`, `FINISH`, fault or repair that the robot refuses changes nothing.
+- A `SETUP`, `LOT`, `TRAY`, `FINISH`, `CULL`, fault or repair that the robot refuses changes nothing.
 
 **Getting the work done.** These hold unless one of the checks below ends the connection.
 - A run can't go on taking actions forever, whatever the faults. src/progress.stet says why.
 - The robot only stalls if every gripper is broken and empty.
 - When the robot is idle, its grippers are empty and every tray of a finished lot has been released.
-  Each finished lot has then yielded as many complete trays as its good, undropped seedlings can
-  fill.
+  Each finished lot has then yielded as many complete trays as its good seedlings can fill, less
+  those that were dropped or culled.
 - When the robot is idle, it has room for a tray or has one to collect, unless its 100 trays are all
   of different lots.
 - A tray only leaves as partial if its lot is finished and it's the last of that lot to be released.
@@ -174,11 +194,12 @@ connection.
   planner, in src/plain_planner.tests.
 - Which lot, donor and tray come next, when the robot waits, and that a stall has a pick waiting.
   src/audit.tests runs random sessions, with up to 32 rows or 32 columns, some that fill the robot,
-  some with faults, and one with trays of the largest size. Every action has to be the one that
-  src/plain_schedule.tests and the plain planner choose.
+  some with faults and culls, and one with trays of the largest size. Every action has to be the one
+  that src/plain_schedule.tests and the plain planner choose.
 - Reading commands and writing replies, including the rows, columns and origins that a map prints,
-  the order of its drops, and what a `DROP` line names. The audit replays the actions from their
-  text, and checks each collected map and status by them.
+  which seedlings it shows as moved, the order of its drops and culls, what a `DROP` line names, and
+  which code a refusal gets. The audit replays the actions from their text, and checks each collected
+  map and status by them.
 - Connections: that each has its own robot, the limits on time, on a line's length and on sending
   ahead, turning a client away when the server is full, and shutting down. The time and memory given
   above were measured by hand.

@@ -343,7 +343,7 @@ pub fn Machine.perform(edit self, action: Action) -> Event {
         + Int(action.job is :release and tray.lot == lot and not tray.is_done())
   }
 
-  // Only a drop loses seedlings or changes a gripper's condition.
+  // No action but a drop loses seedlings or changes a gripper's condition.
   claim if action.job is :drop {
     @is_after_drop(old self)
   } else {
