@@ -19,7 +19,11 @@ pub type Cause =
 // A seedling that passed the grade and was lost later, and the cell that it was last in.
 pub data Loss { seedling: Seedling, cell: Int, cause: Cause }
 
-pub fn Picked.as_drop(self) -> Loss { Loss { seedling: @seedling, cell: @cell, cause: :dropped } }
+pub fn Picked.as_drop(self) -> Loss {
+  claim result.seedling == @seedling and result.cell == @cell and result.cause is :dropped
+
+  Loss { seedling: @seedling, cell: @cell, cause: :dropped }
+}
 
 pub type Tray {
   pub readonly number: Int,
