@@ -134,7 +134,11 @@ A tray's number is refused as for `MAP`, and then a word that isn't one of its c
 released as complete, or if it's the last seedling of a tray that has been released as partial.
 
 ## What's proved
-The proofs begin with a command that has been parsed, and end before its reply is written.
+The proofs cover what the robot does with each command. Reading the command, passing it to the robot
+and writing the reply are only tested.
+
+The rules hold for as long as the connection lasts. It isn't proved that every command gets a reply:
+the connection ends, and its robot is lost, if it runs out of memory or one of the checks below fails.
 
 **Seedlings.** These hold whatever is fed in, and whichever moves are chosen.
 - Every seedling that was fed in is in exactly one place: a tray's cell, a gripper or a tray's
@@ -156,27 +160,27 @@ The proofs begin with a command that has been parsed, and end before its reply i
 - An accepted `SETUP` leaves every gripper working.
 
 **Culls.**
-- A cull is accepted exactly when its cell has a seedling and its tray is graded, unless the tray
-  has been released as complete, or as partial and that's its last seedling.
-- It takes just that seedling, and changes no other cell, no tray's stage and no gripper.
-- The seedling is recorded once, at the end of that tray's record, with its cell and its origin. It's
-  never planted.
+- Any seedling in a graded tray can be culled, except one in a tray released as complete, or the
+  last one in a tray released as partial. Every other cull is refused.
+- A cull takes just the named seedling, and changes no other cell, no tray's stage and no gripper.
+- The seedling is recorded once, after that tray's earlier drops and culls, with its cell and its
+  origin. It's never planted.
 
 **Commands.**
 - A tray is accepted exactly when its lot is declared and unfinished, it has that lot's rows and
   columns, and the robot holds fewer than 100. It gets the next number and the lot that was named.
-  Each cell holds what was described at that row and column, and is its seedling's origin.
+  Each cell holds what was described at that row and column, which becomes that seedling's origin.
 - Only `TRAY` adds a tray, only `COLLECT` removes one, and only `FINISH` finishes a lot.
 - A lot is never changed or reopened, and no two lots share a name.
 - `COLLECT` takes the released tray with the lowest number, if there is one, and no other.
 - A `SETUP`, `LOT`, `TRAY`, `FINISH`, `CULL`, fault or repair that the robot refuses changes nothing.
 
-**Getting the work done.** These hold unless one of the checks below ends the connection.
+**Getting the work done.**
 - A run can't go on taking actions forever, whatever the faults. src/progress.stet says why.
 - The robot only stalls if every gripper is broken and empty.
 - When the robot is idle, its grippers are empty and every tray of a finished lot has been released.
-  Each finished lot has then yielded as many complete trays as its good seedlings can fill, less
-  those that were dropped or culled.
+  Each finished lot has then yielded as many complete trays as its good seedlings can fill, not
+  counting seedlings that were dropped or culled.
 - When the robot is idle, it has room for a tray or has one to collect, unless its 100 trays are all
   of different lots.
 - A tray only leaves as partial if its lot is finished and it's the last of that lot to be released.
@@ -196,10 +200,10 @@ connection.
   src/audit.tests runs random sessions, with up to 32 rows or 32 columns, some that fill the robot,
   some with faults and culls, and one with trays of the largest size. Every action has to be the one
   that src/plain_schedule.tests and the plain planner choose.
-- Reading commands and writing replies, including the rows, columns and origins that a map prints,
-  which seedlings it shows as moved, the order of its drops and culls, what a `DROP` line names, and
-  which code a refusal gets. The audit replays the actions from their text, and checks each collected
-  map and status by them.
+- Reading commands, passing them to the robot and writing replies. That includes the rows, columns
+  and origins that a map prints, which seedlings it shows as moved, the order of its drops and culls,
+  what a `DROP` line names, and which code a refusal gets. The audit replays the actions from their
+  text, and checks each collected map and status by them.
 - Connections: that each has its own robot, the limits on time, on a line's length and on sending
   ahead, turning a client away when the server is full, and shutting down. The time and memory given
   above were measured by hand.
