@@ -698,7 +698,62 @@ test "a blank line is ignored" with scenarios {
   })
 }
 
-test "nothing runs after QUIT, an unknown command or an overlong line" with scenarios {
+const unknown = "ERR unknown_command there is no such command"
+
+test "a mistyped command doesn't cost the client its robot" with scenarios {
+  with_server(() => {
+    _ = send("LOT P pine 300 1 2\nTRAY P pine:410 pine:420\nRUN")
+    for line in ["status", "HELLO 1"] { expect send(line) == [unknown] }
+    expect send("COLLECT") == ["TRAY 1 P complete 2/2", "ROW 1 pine:410 pine:420", "OK"]
+  })
+}
+
+test "a first command that's refused still shows that the client speaks the protocol"
+    with scenarios {
+  with_server(() => {
+    expect refusal_of("MAP") == "bad_arguments"
+    expect send("status\nSTEP") == [unknown, "OK idle"]
+  })
+}
+
+const full_row = List.filled(32, "pine:400").join(" ")
+
+// Leaves 40 complete trays in the robot, whose maps are more than the scene's network holds.
+fn complete_forty_trays(edit client: listener.Connection) {
+  tray = "TRAY P {List.filled(16, full_row).join(" / ")}\n"
+  client.send("LOT P pine 300 16 32\n{tray.repeat(40)}RUN\n")
+  while client.read_line(100) != "OK idle".bytes {}
+}
+
+fn forty_maps() -> Text {
+  rows = List.filled_by(16, row => "ROW {row + 1} {full_row}\n").join("")
+  List.filled_by(40, i => "TRAY {i + 1} P complete 512/512\n{rows}OK\n").join("")
+}
+
+// Returns all that the server sends before it closes the connection. A reset fails the test.
+fn read_to_end(edit client: listener.Connection) -> Text {
+  var bytes = List<u8>()
+  loop {
+    bytes.append(client.read_some(1 << 16) catch :closed { return bytes.utf8_lossy() })
+  }
+}
+
+test "a mistyped command doesn't cost the client the replies that it hasn't read" with scenarios {
+  with_server(() => {
+    socket = net.connect("127.0.0.1", 8090)
+    var client = listener.wrap_outgoing(socket.id(), 60s)
+    complete_forty_trays(edit client)
+    client.send("{"COLLECT\n".repeat(40)}status\n")
+    wait(3s)
+    client.send("STATUS\n")
+    Net.shutdown(socket)
+
+    totals = "SEEDLINGS fed=20480 trays=0 grippers=0 discarded=0 collected=20480"
+    expect read_to_end(edit client) == "{forty_maps()}{unknown}\n{totals}\nOK\n"
+  })
+}
+
+test "nothing runs after QUIT, an unknown first command or an overlong line" with scenarios {
   with_server(() => {
     endings: List<(Text, Text)> = [
       ("QUIT", "OK\n"),

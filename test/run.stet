@@ -136,6 +136,39 @@ fn cull_every_cell(port: net.Port) {
   if ask(edit connection, "STATUS").last() != totals { panic("the totals are wrong") }
 }
 
+// Leaves 40 complete trays in the robot, and asks for their maps without reading them.
+fn collect_forty_trays(edit connection: listener.Connection) {
+  _ = ask(edit connection, "LOT P pine 300 16 32")
+  tray = "TRAY P {List.filled(16, "pine:400 ".repeat(32)).join("/ ")}"
+  for _ in 0..40 { _ = ask(edit connection, tray) }
+  _ = ask(edit connection, "RUN")
+  connection.send("COLLECT\n".repeat(40))
+}
+
+fn read_forty_maps(edit connection: listener.Connection) {
+  for _ in 0..40 {
+    if read_reply(edit connection).size != 1 + 16 { panic("a map has the wrong number of lines") }
+  }
+}
+
+// A real socket that's sent more after it has closed is reset, and loses what it hadn't delivered.
+fn mistype_before_reading(port: net.Port) {
+  socket = net.connect("127.0.0.1", port)
+  var connection = listener.wrap_outgoing(socket.id(), 60s)
+  collect_forty_trays(edit connection)
+  connection.send("status\n")
+  _ = tasks.sleep(3s)
+  connection.send("STATUS\n")
+
+  read_forty_maps(edit connection)
+  if not connection.read_line(100).starts_with("ERR unknown_command ") {
+    panic("it wasn't refused")
+  }
+
+  totals = "SEEDLINGS fed=20480 trays=0 grippers=0 discarded=0 collected=20480"
+  if read_reply(edit connection) != [totals] { panic("the totals are wrong") }
+}
+
 fn main() {
   program = Env.get("PROGRAM") else panic("PROGRAM isn't set")
   port = settings.port("PORT") else panic("PORT isn't set")
@@ -148,6 +181,7 @@ fn main() {
   send_far_ahead(port)
   drop_every_load(port)
   cull_every_cell(port)
+  mistype_before_reading(port)
 
   // On Windows, :term is a kill.
   stopped = exec.stop(server, :term, 10s)
