@@ -753,6 +753,104 @@ test "a mistyped command doesn't cost the client the replies that it hasn't read
   })
 }
 
+// What a script's lines are drawn from. Whether a command is accepted depends on those before it.
+type LineKind = command | unknown | blank
+
+table Line   | kind: LineKind | content: Str {
+  set_up     | :command       | "SETUP 2 1 50"
+  lot        | :command       | "LOT P pine 300 1 2"
+  full_tray  | :command       | "TRAY P pine:410 pine:420"
+  half_tray  | :command       | " TRAY P pine:430 .\r"
+  finish     | :command       | "FINISH P"
+  break_one  | :command       | "BREAK 3"
+  cull       | :command       | "CULL 1 r1c1"
+  map        | :command       | "MAP 1"
+  step       | :command       | "STEP"
+  run        | :command       | "RUN"
+  collect    | :command       | "COLLECT"
+  too_few    | :command       | "MAP"
+  too_many   | :command       | "QUIT now"
+  bad_name   | :command       | "FINISH P!"
+  bad_number | :command       | "SLIP x"
+  bad_cell   | :command       | "TRAY P pine:440 pine"
+  bad_shape  | :command       | "TRAY P pine:450"
+  bad_spot   | :command       | "CULL 1 pine"
+  lower_case | :unknown       | "quit"
+  longer     | :unknown       | "STEPS 2"
+  not_first  | :unknown       | "1 RUN"
+  not_ascii  | :unknown       | "é"
+  empty      | :blank         | ""
+  spaces     | :blank         | " \t\r"
+}
+
+fn script_of(lines: [Line]) -> Text { lines.map(line => "{line.content}\n").join("") }
+
+// Sends each part and then pauses. Only then does it close its sending side, and read.
+fn replies_to(parts: [Text], pause: Duration = 0s) -> Text {
+  socket = net.connect("127.0.0.1", 8090)
+  var client = listener.wrap_outgoing(socket.id(), 60s)
+  for part in parts {
+    client.send(part)
+    wait(pause)
+  }
+
+  Net.shutdown(socket)
+  read_to_end(edit client)
+}
+
+test "after the first command, a refused line adds its ERR and changes no other reply" (
+  drawn: List<Line>,
+  is_paused: Bool,
+) with scenarios {
+  first_command = drawn.find_where(line => line.kind is :command) else drawn.size
+  lines = drawn[first_command..]
+  with_server(() => {
+    // This client is never refused. A line joins its script if a trial shows that it's accepted.
+    var accepted = "", accepted_replies = "", expected = ""
+    for line in lines {
+      if line.kind is :blank { continue }
+      if line.kind is :unknown {
+        expected.add("{unknown}\n")
+        continue
+      }
+
+      trial = replies_to(["{accepted}{line.content}\n"])
+      reply = trial.strip_prefix(accepted_replies) else panic("an earlier reply changed")
+      expected.add(reply)
+      if reply.starts_with("ERR ") {
+        expect reply.count("\n") == 1 and reply != "{unknown}\n"
+      } else {
+        expect reply.lines().last() is some(last) and last.starts_with("OK")
+        accepted.add("{line.content}\n")
+        accepted_replies.add(reply)
+      }
+    }
+
+    // The last lines show what's left in the robot.
+    audit = "STATUS\nMAP 1\nMAP 2\nRUN\n"
+    expected.add(replies_to([accepted + audit])[accepted_replies.size..])
+    parts = lines.map(line => "{line.content}\n") + [audit]
+    expect replies_to(parts, if is_paused { 3s } else { 0s }) == expected
+  })
+}
+
+test "whatever follows an unknown first command is ignored" (lines: List<Line>) with scenarios {
+  blanks = script_of(lines.filter(line => line.kind is :blank))
+  first = lines.first_where(line => line.kind is :unknown)?.content else "HELLO"
+  with_server(() => {
+    expect replies_to(["{blanks}{first}\n{script_of(lines)}STATUS\nSTEP"]) == "{unknown}\n"
+  })
+}
+
+test "an HTTP request gets no reply if it comes first, and is refused like any line later"
+    with scenarios {
+  with_server(() => {
+    request = "POST / HTTP/1.1\r\n\r\nSTEP\n"
+    expect replies_to([request + each("", "STEP")]) == ""
+    expect replies_to(["STEP\n", request], each(0s, 1s)) == "OK idle\n{unknown}\nOK idle\n"
+  })
+}
+
 test "nothing runs after QUIT, an unknown first command or an overlong line" with scenarios {
   with_server(() => {
     endings: List<(Text, Text)> = [

@@ -31,6 +31,22 @@ pub const options: listener.Options = listener.Options {
 }
 
 pub fn handle_connection(edit connection: listener.Connection) {
+  // No refusal ends the connection, unless it's of an unknown command on the first line.
+  claim if succeeds {
+    protocol.parse returned :quit
+      or (protocol.parse.calls.size == 1 and protocol.parse failed Refusal.unknown_command)
+  }
+
+  claim if fails {
+    listener.Connection.read_line failed _ or send failed _ or respond failed listener.EndReason(_)
+  }
+
+  // Nothing runs on a connection that begins with an unknown command.
+  claim before respond(_, _, command) { last protocol.parse returned command }
+  claim before protocol.parse(_) {
+    not (protocol.parse.calls.size == 1 and protocol.parse failed Refusal.unknown_command)
+  }
+
   var robot = Robot()
   loop {
     connection.mark_idle()  // A shutdown doesn't wait for a connection that is between requests.
@@ -51,6 +67,8 @@ pub fn handle_connection(edit connection: listener.Connection) {
 }
 
 fn respond(edit connection: listener.Connection, edit robot: Robot, command: Command) {
+  claim never fails Refusal.unknown_command
+
   reply: Text = match command {
     :set_up(bar, sparse_percent) => {
       robot.set_up(bar, sparse_percent)
