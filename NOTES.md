@@ -23,6 +23,9 @@
 10. No run is endless, whatever the faults.
 11. An accepted cull removes just the seedling that was named, and a refused one changes nothing.
 12. Each culled seedling is recorded once, with its true origin, and is never planted.
+13. After a connection's first command, no refusal closes it, changes its robot or costs it a reply.
+    Any line that begins with a command's word is a command, even if it's refused.
+14. Nothing runs on a connection that begins with an unknown command.
 
 ## Other rules
 - A drop comes before anything else, and then the rest of the trip. Then full and empty trays are

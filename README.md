@@ -83,10 +83,16 @@ totals count them as discarded.
 A client may send up to 8 MB ahead of the replies that it has read. With a longer script it has to
 read as it sends, or each side may wait for the other.
 
-src/refusal.stet lists the `ERR` codes. A refused command changes nothing, but `unknown_command`
-closes the connection. So does `BYE`, which is followed by `busy`, `idle` (after an hour, or if a
-line takes over 30 seconds to arrive), `line_too_long` or `shutting_down`. A client also has an hour
-to go on reading a long reply, and is then cut off with no `BYE`.
+src/refusal.stet lists the `ERR` codes. A refused command changes nothing, and leaves the connection
+open. The one exception is `unknown_command` for the first line that isn't blank, which closes it, to
+turn away a client that speaks another protocol. One that begins with an HTTP request gets no reply.
+
+`BYE` closes the connection too. It's followed by `busy`, `idle` (after an hour, or if a line takes
+over 30 seconds to arrive), `line_too_long` or `shutting_down`. A client also has an hour to go on
+reading a long reply, and is then cut off with no `BYE`.
+
+A client that goes on sending after `QUIT` or a `BYE` may be reset, and lose the replies that it
+hasn't read, including the maps of collected trays.
 
 A robot takes 1,000 lots, and holds 100 uncollected trays of up to 32 by 32 cells. It has up to 16
 grippers, which span at most 32 columns. A name is up to 32 letters, digits, hyphens and

@@ -47,8 +47,11 @@ pub fn handle_connection(edit connection: listener.Connection) {
     not (protocol.parse.calls.size == 1 and protocol.parse failed Refusal.unknown_command)
   }
 
-  var robot = Robot()
+  var robot = Robot(), is_first_line = true  // Blank lines don't count.
   loop {
+    invariant is_first_line == (protocol.parse.calls.size == 0)
+    invariant not (protocol.parse.calls.size == 1 and protocol.parse failed Refusal.unknown_command)
+
     connection.mark_idle()  // A shutdown doesn't wait for a connection that is between requests.
     line = connection.read_line(max_line_size)
     if line.trim().is_empty() { continue }
@@ -61,8 +64,10 @@ pub fn handle_connection(edit connection: listener.Connection) {
       send(edit connection, "ERR {refusal.name} {refusal.explanation}\n")
 
       // The client may be speaking another protocol, so its later lines mustn't run as commands.
-      if refusal is :unknown_command { return }
+      if refusal is :unknown_command and is_first_line { return }
     }
+
+    is_first_line = false
   }
 }
 
