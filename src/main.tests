@@ -866,6 +866,35 @@ test "nothing runs after QUIT, an unknown first command or an overlong line" wit
   })
 }
 
+test "a script with no final newline is told that its last command wasn't run" with scenarios {
+  with_server(() => {
+    expect replies_to(["LOT P pine 300 1 1\nTRAY P pine:400\nRUN\nCOLLECT"])
+      == "OK\nOK 1\nGRADE 1 kept=1 discarded=0\nRELEASE 1 complete\nOK idle\nBYE unended_line\n"
+    expect replies_to(["QUIT"]) == "BYE unended_line\n"
+  })
+}
+
+test "an unended line isn't reported as one if it's blank, too long or ignored" with scenarios {
+  with_server(() => {
+    expect replies_to(["STEP\n \r"]) == "OK idle\n"
+    expect replies_to(["STEP\n{"a".repeat(70_000)}"]) == "OK idle\nBYE line_too_long\n"
+    expect replies_to(["QUIT\nSTATUS"]) == "OK\n"
+    expect replies_to(["\n\nHELLO\nSTATUS\nSTEP"]) == "{unknown}\n"
+  })
+}
+
+test "an unended line is reported after the replies that haven't been read" with scenarios {
+  with_server(() => {
+    socket = net.connect("127.0.0.1", 8090)
+    var client = listener.wrap_outgoing(socket.id(), 60s)
+    complete_forty_trays(edit client)
+    client.send("{"COLLECT\n".repeat(40)}STATUS")
+    Net.shutdown(socket)
+    wait(3s)
+    expect read_to_end(edit client) == "{forty_maps()}BYE unended_line\n"
+  })
+}
+
 test "a client that's silent for an hour is told why it's dropped" with scenarios {
   with_server(() => {
     expect send("LOT P27 pine 300 2 4") == ["OK"]

@@ -169,6 +169,18 @@ fn mistype_before_reading(port: net.Port) {
   if read_reply(edit connection) != [totals] { panic("the totals are wrong") }
 }
 
+fn leave_last_line_unended(port: net.Port) {
+  socket = net.connect("127.0.0.1", port)
+  var connection = listener.wrap_outgoing(socket.id(), 60s)
+  collect_forty_trays(edit connection)
+  connection.send("STATUS")
+  Net.shutdown(socket)
+  _ = tasks.sleep(3s)
+
+  read_forty_maps(edit connection)
+  if connection.read_line(100) != "BYE unended_line".bytes { panic("the goodbye is wrong") }
+}
+
 fn main() {
   program = Env.get("PROGRAM") else panic("PROGRAM isn't set")
   port = settings.port("PORT") else panic("PORT isn't set")
@@ -182,6 +194,7 @@ fn main() {
   drop_every_load(port)
   cull_every_cell(port)
   mistype_before_reading(port)
+  leave_last_line_unended(port)
 
   // On Windows, :term is a kill.
   stopped = exec.stop(server, :term, 10s)
