@@ -1,4 +1,5 @@
 // These tests run the real main on a simulated network and clock.
+import sim
 import tasks
 import server/scenarios { checkpoint, close, send_sigterm, wait, write_bytes }
 
@@ -785,7 +786,8 @@ table Line   | kind: LineKind | content: Str {
 
 fn script_of(lines: [Line]) -> Text { lines.map(line => "{line.content}\n").join("") }
 
-// Sends each part and then pauses. Only then does it close its sending side, and read.
+// Sends each part and closes its sending side, with a pause after each step. Only then does it
+// read.
 fn replies_to(parts: [Text], pause: Duration = 0s) -> Text {
   socket = net.connect("127.0.0.1", 8090)
   var client = listener.wrap_outgoing(socket.id(), 60s)
@@ -795,6 +797,7 @@ fn replies_to(parts: [Text], pause: Duration = 0s) -> Text {
   }
 
   Net.shutdown(socket)
+  wait(pause)
   read_to_end(edit client)
 }
 
@@ -892,6 +895,42 @@ test "an unended line is reported after the replies that haven't been read" with
     Net.shutdown(socket)
     wait(3s)
     expect read_to_end(edit client) == "{forty_maps()}BYE unended_line\n"
+  })
+}
+
+test "wherever a script is cut, its whole lines are answered and the rest is reported" (
+  lines: List<Line>,
+  is_paused: Bool,
+) with scenarios {
+  whole_lines = "STEP\n{script_of(lines)}"
+  last = sim.one_of(Line.all).content
+  rest = last.first_bytes(Sim.below(last.size + 1))
+  goodbye = if rest.chars.all(c => c is ' ' | '\t' | '\r') { "" } else { "BYE unended_line\n" }
+  with_server(() => {
+    expect replies_to([whole_lines, rest], if is_paused { 3s } else { 0s })
+      == replies_to([whole_lines]) + goodbye
+  })
+}
+
+test "a line is too long at the same size, whether or not it has an ending" with scenarios {
+  with_server(() => {
+    size = each(65_535..=65_538)
+    line = each("STEP", "").pad_end(size) + each("", "\r")
+    is_refused = replies_to(["{line}\n"]) == "BYE line_too_long\n"
+    expect is_refused == (size > 65_536)
+
+    goodbye = if line.is_blank() { "" } else { "BYE unended_line\n" }
+    expect replies_to([line]) == if is_refused { "BYE line_too_long\n" } else { goodbye }
+  })
+}
+
+// These replies have 8 bytes each, so they come to about the 64 KB that the scene's network holds.
+test "an unended line is reported even if unread replies leave no room for that" with scenarios {
+  with_server(() => {
+    count = each(8_189..=8_194)
+    (rest, reason) = each(("STEP", "unended_line"), ("STEP".pad_end(70_000), "line_too_long"))
+    expect replies_to(["STEP\n".repeat(count) + rest], 10s)
+      == "{"OK idle\n".repeat(count)}BYE {reason}\n"
   })
 }
 

@@ -47,6 +47,9 @@ pub fn handle_connection(edit connection: listener.Connection) {
     not (protocol.parse.calls.size == 1 and protocol.parse failed Refusal.unknown_command)
   }
 
+  // Only a line that has an ending is run.
+  claim before protocol.parse(line) { last listener.Connection.read_line returned line }
+
   var robot = Robot(), is_first_line = true  // Blank lines don't count.
   loop {
     invariant is_first_line == (protocol.parse.calls.size == 0)
