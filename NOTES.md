@@ -26,6 +26,8 @@
 13. After a connection's first command, no refusal closes it, changes its robot or costs it a reply.
     Any line that begins with a command's word is a command, even if it's refused.
 14. Nothing runs on a connection that begins with an unknown command.
+15. A line with no ending is never run. If it isn't blank, a client that closes its sending side on an
+    open connection is told.
 
 ## Other rules
 - A drop comes before anything else, and then the rest of the trip. Then full and empty trays are
@@ -47,5 +49,6 @@
   however long it is, though a tray's gets `bad_number` if it's over 2^63 - 1.
 - A cell's row and column may have leading zeros, like any other number, so `r01c02` is `r1c2`.
 - A blank line is ignored, and gets no reply.
-- A last line with no line ending isn't run, since it may have been cut short.
+- A line that's too long gets `BYE line_too_long` even if it's blank. A carriage return at its end
+  doesn't count toward its length, whether or not a newline follows.
 - A client that sends much more than 8 MB without reading is cut off after an hour.

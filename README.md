@@ -88,8 +88,13 @@ open. The one exception is `unknown_command` for the first line that isn't blank
 turn away a client that speaks another protocol. One that begins with an HTTP request gets no reply.
 
 `BYE` closes the connection too. It's followed by `busy`, `idle` (after an hour, or if a line takes
-over 30 seconds to arrive), `line_too_long` or `shutting_down`. A client also has an hour to go on
-reading a long reply, and is then cut off with no `BYE`.
+over 30 seconds to arrive), `line_too_long`, `unended_line` or `shutting_down`. A client also has an
+hour to go on reading a long reply, and is then cut off with no `BYE`.
+
+A line with no ending is never run, since it may have been cut short. If a client closes its sending
+side after one that isn't blank, it gets all the earlier replies and then `BYE unended_line`. A line
+that's too long gets just `BYE line_too_long`, ended or not. Whatever follows `QUIT` or an unknown
+first command is ignored.
 
 A client that goes on sending after `QUIT` or a `BYE` may be reset, and lose the replies that it
 hasn't read, including the maps of collected trays.

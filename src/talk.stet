@@ -55,8 +55,7 @@ pub fn handle_connection(edit connection: listener.Connection) {
     invariant is_first_line == (protocol.parse.calls.size == 0)
     invariant not (protocol.parse.calls.size == 1 and protocol.parse failed Refusal.unknown_command)
 
-    connection.mark_idle()  // A shutdown doesn't wait for a connection that is between requests.
-    line = connection.read_line(max_line_size)
+    line = read_line(edit connection)
     if line.trim().is_empty() { continue }
 
     {
@@ -71,6 +70,32 @@ pub fn handle_connection(edit connection: listener.Connection) {
     }
 
     is_first_line = false
+  }
+}
+
+// If the client's next line can't be run, this tells it why and fails.
+fn read_line(edit connection: listener.Connection) -> List<u8> {
+  connection.mark_idle()  // A shutdown doesn't wait for a connection that is between requests.
+  connection.read_line(max_line_size) catch reason {
+    // Unlike send_goodbye, this waits for a client that has replies still to read.
+    if goodbye_for_line(reason, connection.buffered()) is some(goodbye) {
+      send(edit connection, goodbye)
+      connection.mark_idle()  // Failing in the middle of a reply would reset the connection.
+    }
+
+    fail reason
+  }
+}
+
+// The listener leaves no input if it closed the connection for speaking HTTP or the like.
+fn goodbye_for_line(reason: listener.EndReason, input_left: [u8]) -> Text? {
+  // The listener reads a byte past the limit before it objects, in case that's a carriage return.
+  line = input_left.strip_suffix("\r") else input_left
+  match reason {
+    :too_long => "BYE line_too_long\n"
+    :closed if line.size > max_line_size => "BYE line_too_long\n"
+    :closed if not line.trim().is_empty() => "BYE unended_line\n"
+    else => none
   }
 }
 
@@ -146,8 +171,8 @@ pub fn send_goodbye(socket: net.Conn, reason: listener.EndReason) {
   match reason {
     :full => _ = Net.write(socket, "BYE busy\n")
     :idle => _ = Net.write(socket, "BYE idle\n")
-    :too_long => _ = Net.write(socket, "BYE line_too_long\n")
     :draining => _ = Net.write(socket, "BYE shutting_down\n")
-    :stopped(_) | :closed | :aborted => {}
+    :too_long | :closed => {}  // read_line has sent any goodbye for these.
+    :stopped(_) | :aborted => {}
   }
 }
