@@ -101,7 +101,13 @@ hasn't read, including the maps of collected trays.
 
 A robot takes 1,000 lots, and holds 100 uncollected trays of up to 32 by 32 cells. It has up to 16
 grippers, which span at most 32 columns. A name is up to 32 letters, digits, hyphens and
-underscores, and a line up to 64 KB. The largest `RUN` takes about 2 seconds and 25 MB.
+underscores, and a line up to 64 KB. A robot that's full of the largest trays takes about 25 MB.
+
+The slowest `RUN` that's known has taken from 5 to 12 seconds, depending on the machine and its load.
+That's a measurement and not a bound, so leave a wide margin in a timeout. It has `SETUP 16 1 50` and
+a finished lot of 100 trays of 32 by 32, whose seedlings and gaps are in patterns that repeat. In the
+first 33, each row is its own random pattern of 8 good seedlings in 16 cells, twice over. The other
+67 are full, except that columns 1, 5, 9 and so on are empty.
 
 A tray's records of drops and culls have no limit of their own, and are kept until it's collected.
 The connection's 96 MB of memory bounds both, and the connection ends if that's used up.

@@ -57,6 +57,31 @@ fn run_shift(port: net.Port, side: Int, seed: Int) {
   if complete != tray_count / 2 or empty != tray_count / 2 { panic("the yield is wrong") }
 }
 
+// The slowest RUN that's known, which README.md describes.
+fn run_patterned_trays(port: net.Port) {
+  socket = net.connect("127.0.0.1", port)
+  var connection = listener.wrap_outgoing(socket.id(), 60s), rng = random.new(1)
+  _ = ask(edit connection, "SETUP 16 1 50")
+  _ = ask(edit connection, "LOT P pine 300 32 32")
+  for number in 1..=tray_count {
+    rows = List.filled_by(32, _ => if number <= 33 {
+      var pattern = List.filled(8, "pine:400 ") + List.filled(8, ". ")
+      rng.shuffle(edit pattern)
+      pattern.join("").repeat(2)
+    } else {
+      ". pine:400 pine:400 pine:400 ".repeat(8)
+    })
+
+    _ = ask(edit connection, "TRAY P {rows.join("/ ")}")
+  }
+
+  _ = ask(edit connection, "FINISH P")
+  start = Clock.monotonic()
+  complete = ask(edit connection, "RUN").count(line => line.ends_with(" complete"))
+  Log.line("the patterned RUN took {Clock.monotonic() - start}")
+  if complete != (33 * 512 + 67 * 768) / 1024 { panic("the yield is wrong") }
+}
+
 // While the robot is full of the largest trays, sends it 8 MB before reading any more replies.
 fn send_far_ahead(port: net.Port) {
   socket = net.connect("127.0.0.1", port)
@@ -193,8 +218,11 @@ fn main() {
   send_far_ahead(port)
   drop_every_load(port)
   cull_every_cell(port)
-  mistype_before_reading(port)
-  leave_last_line_unended(port)
+  _ = tasks.all(
+    () => run_patterned_trays(port),
+    () => mistype_before_reading(port),
+    () => leave_last_line_unended(port),
+  )
 
   // On Windows, :term is a kill.
   stopped = exec.stop(server, :term, 10s)
