@@ -6,6 +6,9 @@
   partial tray is never empty. Both refusals are `cannot_cull`.
 - **Has a seedling been moved if it's back in the cell that it was fed in at?** Only culls can bring
   that about. Here it has, by rule 6, so its map shows its `@` origin, in a row or as a discard.
+- **Should a connection that has ended wait until its replies are delivered?** Here it doesn't, as that
+  could hold its place for an hour. So a client that closes its sending side, and then reads nothing
+  for several minutes, can lose replies, and with them the `BYE` of rule 15.
 
 ## Rules that must always hold
 1. No seedling is lost or counted twice. Each is in a tray, in a gripper or recorded as discarded.

@@ -97,7 +97,9 @@ that's too long gets just `BYE line_too_long`, ended or not. Whatever follows `Q
 first command is ignored.
 
 A client that goes on sending after `QUIT` or a `BYE` may be reset, and lose the replies that it
-hasn't read, including the maps of collected trays.
+hasn't read, including the maps of collected trays. So may one that leaves replies unread for minutes
+after those, or after closing its sending side, since the system only keeps a closed connection's
+replies for so long. In one trial on Linux, a pause of 3 minutes lost nothing, and one of 7 did.
 
 A robot takes 1,000 lots, and holds 100 uncollected trays of up to 32 by 32 cells. It has up to 16
 grippers, which span at most 32 columns. A name is up to 32 letters, digits, hyphens and
@@ -151,8 +153,8 @@ A tray's number is refused as for `MAP`, and then a word that isn't one of its c
 released as complete, or if it's the last seedling of a tray that has been released as partial.
 
 ## What's proved
-The proofs cover what the robot does with each command. Reading the command, passing it to the robot
-and writing the reply are only tested.
+The proofs cover what the robot does with each command, and three rules about connections. Parsing the
+command, passing it to the robot and writing the reply are only tested.
 
 The rules hold for as long as the connection lasts. It isn't proved that every command gets a reply:
 the connection ends, and its robot is lost, if it runs out of memory or one of the checks below fails.
@@ -203,6 +205,12 @@ the connection ends, and its robot is lost, if it runs out of memory or one of t
 - A tray only leaves as partial if its lot is finished and it's the last of that lot to be released.
   So a lot has at most one, and it's neither full nor empty.
 
+**Connections.** Which lines count as blank, as `QUIT` or as unknown commands is only tested.
+- No refusal makes the server hang up, except that of an unknown command on the first line that isn't
+  blank. That the client then gets every reply is only tested.
+- Nothing runs on a connection that begins with an unknown command.
+- A line with no ending is never run. That the client is told is only tested.
+
 ## What's checked as it runs
 All that's proved of the planner, which chooses the picks and stops, is that it picks with no broken
 gripper. So every trip is checked: a gripper only closes on a seedling, a load has a tray with gaps
@@ -222,5 +230,6 @@ connection.
   what a `DROP` line names, and which code a refusal gets. The audit replays the actions from their
   text, and checks each collected map and status by them.
 - Connections: that each has its own robot, the limits on time, on a line's length and on sending
-  ahead, turning a client away when the server is full, and shutting down. The time and memory given
-  above were measured by hand.
+  ahead, turning a client away when the server is full, and shutting down. Random scripts check that
+  a refused line changes no other reply, and that one that's cut short gets its `BYE`. The time and
+  memory given above were measured by hand.
