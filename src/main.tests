@@ -1,24 +1,11 @@
 // These tests run the real main on a simulated network and clock.
 import sim
 import tasks
-import server/scenarios { checkpoint, close, send_sigterm, wait, write_bytes }
+import server/scenarios { checkpoint, close, send_sigterm, wait }
+import ./scenes/clients { ScriptClient, receive, refusal_of, run_script, send, send_bytes }
 
 fn with_server(scenario: fn()) {
-  scenarios.run(main, settings: ["--listen", "127.0.0.1:8090"], scenario)
-}
-
-// Sends a line on the named connection, and returns the lines that arrive within a second.
-fn send(line: Str, connection: Str = "client") -> List<Text> {
-  write_bytes(connection, "{line}\n", 1s).bytes().utf8_lossy().lines().map(reply => copy reply)
-}
-
-fn receive() -> Text { write_bytes("client", "", 1s).bytes().utf8_lossy() }
-
-// Sends a line, and returns the code that it's refused with.
-fn refusal_of(line: Str) -> Text? {
-  [reply] = send(line)[..] else return none
-  ["ERR", code, ..] = reply.words().list()[..] else return none
-  code
+  scenarios.run(main, settings: ["--listen", "{clients.host}:{clients.server_port}"], scenario)
 }
 
 test "a lot is declared once" with scenarios {
@@ -645,8 +632,8 @@ test "clients that run at the same time get the replies that they would alone" w
 // The real server takes as many clients as fit in memory, which a scene doesn't limit.
 fn serve_two_clients() -> u8 {
   _ = listener.serve(
-    "127.0.0.1",
-    8090,
+    clients.host,
+    clients.server_port,
     listener.Options { ..talk.options, max_connections: 2 },
     _ => {},
     connection => talk.handle_connection(edit connection),
@@ -659,8 +646,8 @@ test "a client that there's no room for is told so, and takes nobody's robot" wi
   scenarios.run(serve_two_clients, scene: () => {
     for name in ["first", "second"] { expect send("LOT P27 pine 300 1 1", name) == ["OK"] }
     wait(1m)
-    refused = write_bytes("third", "STEP\n", 10s)
-    expect refused.bytes().utf8_lossy() == "BYE busy\n" and refused.is_closed()
+    refused = send_bytes("STEP\n", 10s, "third")
+    expect refused.text == "BYE busy\n" and refused.is_closed
 
     for name in ["first", "second"] { expect send("TRAY P27 .", name) == ["OK 1"] }
     close("first")
@@ -670,15 +657,15 @@ test "a client that there's no room for is told so, and takes nobody's robot" wi
 
 test "a line has 30 seconds to arrive, and none of it runs if it's late" with scenarios {
   with_server(() => {
-    expect write_bytes("client", "LOT P27 pine", 1s).bytes().is_empty()
+    expect send_bytes("LOT P27 pine", 1s).text.is_empty()
     wait(27s)
     expect send(" 300 1 1") == ["OK"]
 
     // More of the line doesn't buy more time.
-    expect write_bytes("client", "TRAY P27", 20s).bytes().is_empty()
-    late = write_bytes("client", " pine:4", 12s)
-    expect late.is_closed()
-    expect late.bytes().utf8_lossy() == "BYE idle\n"
+    expect send_bytes("TRAY P27", 20s).text.is_empty()
+    late = send_bytes(" pine:4", 12s)
+    expect late.is_closed
+    expect late.text == "BYE idle\n"
   })
 }
 
@@ -688,7 +675,7 @@ test "a name that isn't UTF-8 is refused like any other bad name" with scenarios
     expect refusal_of("TRAY P27 björk:900") == "bad_name"
 
     in_latin_1 = concat(["TRAY P27 bj", [0xf6], "rk:900\n"])
-    expect write_bytes("client", in_latin_1, 1s).bytes().starts_with("ERR bad_name ")
+    expect send_bytes(in_latin_1, 1s).text.starts_with("ERR bad_name ")
     expect send("MAP 1") == ["TRAY 1 P27 ungraded 1/1", "ROW 1 pine:420", "OK"]
   })
 }
@@ -720,10 +707,10 @@ test "a first command that's refused still shows that the client speaks the prot
 const full_row = List.filled(32, "pine:400").join(" ")
 
 // Leaves 40 complete trays in the robot, whose maps are more than the scene's network holds.
-fn complete_forty_trays(edit client: listener.Connection) {
+fn complete_forty_trays(edit client: ScriptClient) {
   tray = "TRAY P {List.filled(16, full_row).join(" / ")}\n"
-  client.send("LOT P pine 300 16 32\n{tray.repeat(40)}RUN\n")
-  while client.read_line(100) != "OK idle".bytes {}
+  client.connection.send("LOT P pine 300 16 32\n{tray.repeat(40)}RUN\n")
+  while client.read_line() != "OK idle" {}
 }
 
 fn forty_maps() -> Text {
@@ -731,26 +718,17 @@ fn forty_maps() -> Text {
   List.filled_by(40, i => "TRAY {i + 1} P complete 512/512\n{rows}OK\n").join("")
 }
 
-// Returns all that the server sends before it closes the connection. A reset fails the test.
-fn read_to_end(edit client: listener.Connection) -> Text {
-  var bytes = List<u8>()
-  loop {
-    bytes.append(client.read_some(1 << 16) catch :closed { return bytes.utf8_lossy() })
-  }
-}
-
 test "a mistyped command doesn't cost the client the replies that it hasn't read" with scenarios {
   with_server(() => {
-    socket = net.connect("127.0.0.1", 8090)
-    var client = listener.wrap_outgoing(socket.id(), 60s)
+    var client = ScriptClient.connect()
     complete_forty_trays(edit client)
-    client.send("{"COLLECT\n".repeat(40)}status\n")
+    client.connection.send("{"COLLECT\n".repeat(40)}status\n")
     wait(3s)
-    client.send("STATUS\n")
-    Net.shutdown(socket)
+    client.connection.send("STATUS\n")
+    client.stop_sending()
 
     totals = "SEEDLINGS fed=20480 trays=0 grippers=0 discarded=0 collected=20480"
-    expect read_to_end(edit client) == "{forty_maps()}{unknown}\n{totals}\nOK\n"
+    expect client.read_to_end() == "{forty_maps()}{unknown}\n{totals}\nOK\n"
   })
 }
 
@@ -786,21 +764,6 @@ table Line   | kind: LineKind | content: Str {
 
 fn script_of(lines: [Line]) -> Text { lines.map(line => "{line.content}\n").join("") }
 
-// Sends each part and closes its sending side, with a pause after each step. Only then does it
-// read.
-fn replies_to(parts: [Text], pause: Duration = 0s) -> Text {
-  socket = net.connect("127.0.0.1", 8090)
-  var client = listener.wrap_outgoing(socket.id(), 60s)
-  for part in parts {
-    client.send(part)
-    wait(pause)
-  }
-
-  Net.shutdown(socket)
-  wait(pause)
-  read_to_end(edit client)
-}
-
 test "after the first command, a refused line adds its ERR and changes no other reply" (
   drawn: List<Line>,
   is_paused: Bool,
@@ -817,7 +780,7 @@ test "after the first command, a refused line adds its ERR and changes no other 
         continue
       }
 
-      trial = replies_to(["{accepted}{line.content}\n"])
+      trial = run_script(["{accepted}{line.content}\n"])
       reply = trial.strip_prefix(accepted_replies) else panic("an earlier reply changed")
       expected.add(reply)
       if reply.starts_with("ERR ") {
@@ -831,9 +794,9 @@ test "after the first command, a refused line adds its ERR and changes no other 
 
     // The last lines show what's left in the robot.
     audit = "STATUS\nMAP 1\nMAP 2\nRUN\n"
-    expected.add(replies_to([accepted + audit])[accepted_replies.size..])
+    expected.add(run_script([accepted + audit])[accepted_replies.size..])
     parts = lines.map(line => "{line.content}\n") + [audit]
-    expect replies_to(parts, if is_paused { 3s } else { 0s }) == expected
+    expect run_script(parts, if is_paused { 3s } else { 0s }) == expected
   })
 }
 
@@ -841,7 +804,7 @@ test "whatever follows an unknown first command is ignored" (lines: List<Line>) 
   blanks = script_of(lines.filter(line => line.kind is :blank))
   first = lines.first_where(line => line.kind is :unknown)?.content else "HELLO"
   with_server(() => {
-    expect replies_to(["{blanks}{first}\n{script_of(lines)}STATUS\nSTEP"]) == "{unknown}\n"
+    expect run_script(["{blanks}{first}\n{script_of(lines)}STATUS\nSTEP"]) == "{unknown}\n"
   })
 }
 
@@ -849,8 +812,8 @@ test "an HTTP request gets no reply if it comes first, and is refused like any l
     with scenarios {
   with_server(() => {
     request = "POST / HTTP/1.1\r\n\r\nSTEP\n"
-    expect replies_to([request + each("", "STEP")]) == ""
-    expect replies_to(["STEP\n", request], each(0s, 1s)) == "OK idle\n{unknown}\nOK idle\n"
+    expect run_script([request + each("", "STEP")]) == ""
+    expect run_script(["STEP\n", request], each(0s, 1s)) == "OK idle\n{unknown}\nOK idle\n"
   })
 }
 
@@ -862,39 +825,38 @@ test "nothing runs after QUIT, an unknown first command or an overlong line" wit
       ("LOT {"a".repeat(70_000)}", "BYE line_too_long\n"),
     ]
     for i, (line, goodbye) in endings {
-      reply = write_bytes("client-{i}", "{line}\nLOT P27 pine 300 2 4\n", 5s)
-      expect reply.bytes().utf8_lossy() == goodbye
-      expect reply.is_closed()
+      reply = send_bytes("{line}\nLOT P27 pine 300 2 4\n", 5s, "client-{i}")
+      expect reply.text == goodbye
+      expect reply.is_closed
     }
   })
 }
 
 test "a script with no final newline is told that its last command wasn't run" with scenarios {
   with_server(() => {
-    expect replies_to(["LOT P pine 300 1 1\nTRAY P pine:400\nRUN\nCOLLECT"])
+    expect run_script(["LOT P pine 300 1 1\nTRAY P pine:400\nRUN\nCOLLECT"])
       == "OK\nOK 1\nGRADE 1 kept=1 discarded=0\nRELEASE 1 complete\nOK idle\nBYE unended_line\n"
-    expect replies_to(["QUIT"]) == "BYE unended_line\n"
+    expect run_script(["QUIT"]) == "BYE unended_line\n"
   })
 }
 
 test "an unended line isn't reported as one if it's blank, too long or ignored" with scenarios {
   with_server(() => {
-    expect replies_to(["STEP\n \r"]) == "OK idle\n"
-    expect replies_to(["STEP\n{"a".repeat(70_000)}"]) == "OK idle\nBYE line_too_long\n"
-    expect replies_to(["QUIT\nSTATUS"]) == "OK\n"
-    expect replies_to(["\n\nHELLO\nSTATUS\nSTEP"]) == "{unknown}\n"
+    expect run_script(["STEP\n \r"]) == "OK idle\n"
+    expect run_script(["STEP\n{"a".repeat(70_000)}"]) == "OK idle\nBYE line_too_long\n"
+    expect run_script(["QUIT\nSTATUS"]) == "OK\n"
+    expect run_script(["\n\nHELLO\nSTATUS\nSTEP"]) == "{unknown}\n"
   })
 }
 
 test "an unended line is reported after the replies that haven't been read" with scenarios {
   with_server(() => {
-    socket = net.connect("127.0.0.1", 8090)
-    var client = listener.wrap_outgoing(socket.id(), 60s)
+    var client = ScriptClient.connect()
     complete_forty_trays(edit client)
-    client.send("{"COLLECT\n".repeat(40)}STATUS")
-    Net.shutdown(socket)
+    client.connection.send("{"COLLECT\n".repeat(40)}STATUS")
+    client.stop_sending()
     wait(3s)
-    expect read_to_end(edit client) == "{forty_maps()}BYE unended_line\n"
+    expect client.read_to_end() == "{forty_maps()}BYE unended_line\n"
   })
 }
 
@@ -907,8 +869,8 @@ test "wherever a script is cut, its whole lines are answered and the rest is rep
   rest = last.first_bytes(Sim.below(last.size + 1))
   goodbye = if rest.chars.all(c => c is ' ' | '\t' | '\r') { "" } else { "BYE unended_line\n" }
   with_server(() => {
-    expect replies_to([whole_lines, rest], if is_paused { 3s } else { 0s })
-      == replies_to([whole_lines]) + goodbye
+    expect run_script([whole_lines, rest], if is_paused { 3s } else { 0s })
+      == run_script([whole_lines]) + goodbye
   })
 }
 
@@ -916,11 +878,11 @@ test "a line is too long at the same size, whether or not it has an ending" with
   with_server(() => {
     size = each(65_535..=65_538)
     line = each("STEP", "").pad_end(size) + each("", "\r")
-    is_refused = replies_to(["{line}\n"]) == "BYE line_too_long\n"
+    is_refused = run_script(["{line}\n"]) == "BYE line_too_long\n"
     expect is_refused == (size > 65_536)
 
     goodbye = if line.is_blank() { "" } else { "BYE unended_line\n" }
-    expect replies_to([line]) == if is_refused { "BYE line_too_long\n" } else { goodbye }
+    expect run_script([line]) == if is_refused { "BYE line_too_long\n" } else { goodbye }
   })
 }
 
@@ -929,7 +891,7 @@ test "an unended line is reported even if unread replies leave no room for that"
   with_server(() => {
     count = each(8_189..=8_194)
     (rest, reason) = each(("STEP", "unended_line"), ("STEP".pad_end(70_000), "line_too_long"))
-    expect replies_to(["STEP\n".repeat(count) + rest], 10s)
+    expect run_script(["STEP\n".repeat(count) + rest], 10s)
       == "{"OK idle\n".repeat(count)}BYE {reason}\n"
   })
 }
@@ -938,9 +900,9 @@ test "a client that's silent for an hour is told why it's dropped" with scenario
   with_server(() => {
     expect send("LOT P27 pine 300 2 4") == ["OK"]
     wait(59m, jumps: 2)
-    expect receive() == ""
+    expect receive().text == ""
     wait(2m)
-    expect receive() == "BYE idle\n"
+    expect receive().text == "BYE idle\n"
   })
 }
 
@@ -952,9 +914,9 @@ test "a client that pauses in the middle of a long reply keeps its robot" with s
   with_server(() => {
     _ = send(wide_tray)
     map = send("MAP 1")
-    first = write_bytes("client", "MAP 1\n".repeat(200), 0s).bytes()
+    first = send_bytes("MAP 1\n".repeat(200), 0s).text
     wait(2m)
-    expect first.utf8_lossy() + receive() == "{map.join("\n")}\n".repeat(200)
+    expect first + receive().text == "{map.join("\n")}\n".repeat(200)
     expect send("MAP 1") == map
   })
 }
@@ -969,35 +931,34 @@ fn long_shift() -> List<Text> {
 test "a pause of under an hour changes no reply, whatever is unread" with scenarios {
   with_server(() => {
     parts = long_shift()
-    unpaused = write_bytes("steady", parts.join(""), 1s).bytes().utf8_lossy()
+    unpaused = send_bytes(parts.join(""), 1s, "steady").text
     expect unpaused.ends_with(" collected=5120\nOK\n")
 
     sent = each(1..=parts.size)
-    expect write_bytes("client", parts[..sent].join(""), 0s).bytes().is_empty()
+    expect send_bytes(parts[..sent].join(""), 0s).text.is_empty()
     wait(each(45s, 59m), jumps: 2)
-    expect write_bytes("client", parts[sent..].join(""), 1s).bytes().utf8_lossy() == unpaused
+    expect send_bytes(parts[sent..].join(""), 1s).text == unpaused
   })
 }
 
 test "a client that stops reading is cut off after an hour" with scenarios {
   with_server(() => {
-    _ = write_bytes("client", long_shift().join(""), 0s)
+    _ = send_bytes(long_shift().join(""), 0s)
     wait(61m, jumps: 2)
-    late = write_bytes("client", "", 1s)
-    expect late.is_closed() and not late.bytes().contains("OK idle")
+    late = receive()
+    expect late.is_closed and not late.text.contains("OK idle")
   })
 }
 
 test "a client can send a long script before it reads any reply" with scenarios {
   with_server(() => {
     round = "TRAY P27{" pine:80".repeat(32)}\nRUN\nCOLLECT\n"
-    socket = net.connect("127.0.0.1", 8090)
-    var client = listener.wrap_outgoing(socket.id(), 60s)
-    client.send("LOT P27 pine 300 1 32\n{round.repeat(1_000)}STATUS\n")
-    client.flush()
+    var client = ScriptClient.connect()
+    client.connection.send("LOT P27 pine 300 1 32\n{round.repeat(1_000)}STATUS\n")
+    client.connection.flush()
 
     // A round's replies have 39 lines, of which 32 are discards.
-    replies = List.filled_by(1 + 1_000 * 39 + 2, _ => client.read_line(100).utf8_lossy())
+    replies = List.filled_by(1 + 1_000 * 39 + 2, _ => client.read_line())
     expect replies.last_items(2)
       == ["SEEDLINGS fed=32000 trays=0 grippers=0 discarded=32000 collected=0", "OK"]
   })
@@ -1011,6 +972,6 @@ test "a shutdown doesn't wait for an idle client" with scenarios {
     expect since.exit_codes() == [0]
     elapsed_ms = checkpoint().at - since.at
     expect elapsed_ms < 1000
-    expect receive() == "BYE shutting_down\n"
+    expect receive().text == "BYE shutting_down\n"
   })
 }
