@@ -25,6 +25,9 @@ pub fn refusal_of(line: Str, connection: Str = "client") -> Text? {
   code
 }
 
+// The lines that ask for this many steps.
+pub fn steps(count: Int) -> Text { List.filled(count, "STEP").join("\n") }
+
 pub data Received { text: Text, is_closed: Bool }
 
 // Sends just these bytes, and waits up to this long for a reply. With 0s, it leaves that unread.
