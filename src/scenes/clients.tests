@@ -12,6 +12,8 @@ import server/scenarios { wait, write_bytes }
 pub const host = "127.0.0.1"
 pub const server_port = 8090
 
+pub const unknown_reply = "ERR unknown_command there is no such command"
+
 // Sends one or more lines on the named connection, which is opened if it's new. Returns the lines
 // that arrive within a second.
 pub fn send(lines: Str, connection: Str = "client") -> List<Text> {
