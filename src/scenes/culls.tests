@@ -186,3 +186,37 @@ test "a seedling that's moved back to its first cell still shows its origin" wit
     expect send("CULL 2 r1c1\nMAP 2").last_items(2) == ["DISCARD r1c1 pine:4@t2r1c1 culled", "OK"]
   })
 }
+
+test "a culled seedling isn't shown as moved when another is planted in its cell" with scenarios {
+  with_server(() => {
+    _ = send("SETUP 1 1 50\nLOT P pine 300 1 5\nTRAY P pine:410 pine:420 pine:430 pine:440 .")
+    _ = send("TRAY P pine:510 . . . .\n{steps(2)}\nCULL 1 r1c1\nRUN")
+    expect send("MAP 1") == [
+      "TRAY 1 P waiting 4/5",
+      "ROW 1 pine:510@t2r1c1 pine:420 pine:430 pine:440 .",
+      "DISCARD r1c1 pine:410 culled",
+      "OK",
+    ]
+  })
+}
+
+test "one map lists all four kinds of discard, and the totals keep them" with scenarios {
+  with_server(() => {
+    _ = send("SETUP 1 1 50\nLOT P pine 300 1 5\nTRAY P pine:410 pine:420 pine:430 pine:440 .")
+    _ = send("TRAY P pine:510 pine:520 . fir:900 pine:80\nSLIP 1\n{steps(2)}\nCULL 2 r1c2\nRUN")
+    expect send("COLLECT") == [
+      "TRAY 2 P empty 0/5",
+      "ROW 1 . . . . .",
+      "DISCARD r1c4 fir:900 wrong_species",
+      "DISCARD r1c5 pine:80 weak",
+      "DISCARD r1c2 pine:520 culled",
+      "DISCARD r1c1 pine:510 dropped",
+      "OK",
+    ]
+    expect send("STATUS") == [
+      "TRAY 1 P waiting 4/5",
+      "SEEDLINGS fed=8 trays=4 grippers=0 discarded=4 collected=0",
+      "OK",
+    ]
+  })
+}

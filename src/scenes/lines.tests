@@ -88,3 +88,14 @@ test "a line is too long at the same size, whether or not it has an ending" with
     expect run_script([line]) == if is_refused { "BYE line_too_long\n" } else { goodbye }
   })
 }
+
+test "each command's word keeps the connection open, even with the wrong arguments" with scenarios {
+  with_server(() => {
+    too_few = ["SETUP", "LOT", "TRAY", "FINISH", "MAP", "BREAK", "SLIP", "REPAIR", "CULL"]
+    too_many = ["STEP x", "RUN x", "COLLECT x", "STATUS x", "QUIT x"]
+    for line in too_few[..] + too_many {
+      expect refusal_of(line, connection: line) == "bad_arguments"
+      expect send("status\nSTEP", connection: line) == [unknown_reply, "OK idle"]
+    }
+  })
+}

@@ -190,3 +190,41 @@ test "the bar and the meaning of sparse can be set until the first tray" with sc
     ]
   })
 }
+
+test "a setup keeps the lots that were declared and finished before it" with scenarios {
+  with_server(() => {
+    expect send("LOT P pine 300 1 1\nFINISH P\nSETUP 2 1 50") == ["OK", "OK", "OK"]
+    expect refusal_of("TRAY P .") == "lot_finished"
+    expect refusal_of("LOT P fir 1 1 1") == "lot_exists"
+  })
+}
+
+test "a tray or a setup is refused for its words before the robot looks at it" with scenarios {
+  with_server(() => {
+    _ = send("LOT P pine 300 1 2\nTRAY P . .\nFINISH P")
+    expect refusal_of("TRAY Q pine") == "bad_cell"
+    expect refusal_of("TRAY Q .") == "no_such_lot"
+    expect refusal_of("TRAY P .") == "lot_finished"  // It has the wrong shape too.
+    expect refusal_of("SETUP 0 1 50") == "bad_number"
+    expect refusal_of("SETUP 4 1 50") == "already_started"
+  })
+}
+
+test "a lot can be named OK, and a map leaves out a number's leading zeros" with scenarios {
+  with_server(() => {
+    _ = send("LOT OK pine 0 1 2\nTRAY OK pine:0 pine:007\nRUN")
+    expect send("MAP 01") == ["TRAY 1 OK complete 2/2", "ROW 1 pine:0 pine:7", "OK"]
+  })
+}
+
+test "if every tray counts as sparse, two of them wait until their lot is finished" with scenarios {
+  with_server(() => {
+    _ = send("SETUP 1 1 100\nLOT P pine 300 1 3\nTRAY P pine:410 pine:420 .\nTRAY P pine:510 . .")
+    expect send("RUN") == ["GRADE 1 kept=2 discarded=0", "GRADE 2 kept=1 discarded=0", "OK idle"]
+    expect send("FINISH P") == ["OK"]
+    expect send("RUN") == [
+      "DONOR 2 sparse", "PICK 2 g1=r1c1", "PLANT 1 g1=r1c3", "RELEASE 1 complete",
+      "RELEASE 2 empty", "OK idle",
+    ]
+  })
+}
