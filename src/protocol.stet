@@ -21,36 +21,61 @@ pub type Command =
 pub fn parse(line: [u8]) -> Command {
   text = line.utf8_lossy()  // Only ASCII is valid, so a stray byte is refused with its word.
   words = text.words().list()
-  match words[..] {
-    ["SETUP", grippers, spacing, sparse_percent] =>
-      :set_up(parse_bar(grippers, spacing), parse_percent(sparse_percent))
-    ["LOT", name, species, min_leaf_area, rows, columns] => :declare_lot(Lot {
-      name: parse_name(name),
-      species: parse_name(species),
-      min_leaf_area: parse_leaf_area(min_leaf_area),
-      rows: parse_side(rows),
-      columns: parse_side(columns),
-    })
-    ["TRAY", lot, _, ..] => :feed(parse_name(lot), parse_rows(words[2..]))
-    ["FINISH", lot] => :finish_lot(parse_name(lot))
-    ["BREAK", gripper] => :set_condition(parse_gripper(gripper), :broken)
-    ["SLIP", gripper] => :set_condition(parse_gripper(gripper), :slipping)
-    ["REPAIR", gripper] => :set_condition(parse_gripper(gripper), :working)
-    ["CULL", tray, cell] => :cull(parse_number(tray), parse_spot(cell))
-    ["MAP", tray] => :map(parse_number(tray))
-    ["STEP"] => :step
-    ["RUN"] => :run
-    ["COLLECT"] => :collect
-    ["STATUS"] => :status
-    ["QUIT"] => :quit
-    [word, ..] if is_command(word) => fail Refusal.bad_arguments
+  word = words.first() else fail Refusal.unknown_command
+  arguments = words[1..]
+  match word {
+    "SETUP" => parse_setup(arguments)
+    "LOT" => :declare_lot(parse_lot(arguments))
+    "TRAY" => parse_feed(arguments)
+    "FINISH" => :finish_lot(parse_name(only_argument(arguments)))
+    "BREAK" => :set_condition(parse_gripper(only_argument(arguments)), :broken)
+    "SLIP" => :set_condition(parse_gripper(only_argument(arguments)), :slipping)
+    "REPAIR" => :set_condition(parse_gripper(only_argument(arguments)), :working)
+    "CULL" => parse_cull(arguments)
+    "MAP" => :map(parse_number(only_argument(arguments)))
+    "STEP" => without_arguments(:step, arguments)
+    "RUN" => without_arguments(:run, arguments)
+    "COLLECT" => without_arguments(:collect, arguments)
+    "STATUS" => without_arguments(:status, arguments)
+    "QUIT" => without_arguments(:quit, arguments)
     else => fail Refusal.unknown_command
   }
 }
 
-fn is_command(word: Str) -> Bool {
-  word is "SETUP" | "LOT" | "TRAY" | "FINISH" | "MAP" | "STEP" | "RUN" | "COLLECT" | "STATUS"
-    | "BREAK" | "SLIP" | "REPAIR" | "CULL" | "QUIT"
+fn only_argument(arguments: [Str]) -> Str {
+  [argument] = arguments else fail Refusal.bad_arguments
+  argument
+}
+
+fn without_arguments(take command: Command, arguments: [Str]) -> Command {
+  if not arguments.is_empty() { fail Refusal.bad_arguments }
+  command
+}
+
+fn parse_setup(arguments: [Str]) -> Command {
+  [grippers, spacing, sparse_percent] = arguments else fail Refusal.bad_arguments
+  :set_up(parse_bar(grippers, spacing), parse_percent(sparse_percent))
+}
+
+fn parse_lot(arguments: [Str]) -> Lot {
+  [name, species, min_leaf_area, rows, columns] = arguments else fail Refusal.bad_arguments
+  Lot {
+    name: parse_name(name),
+    species: parse_name(species),
+    min_leaf_area: parse_leaf_area(min_leaf_area),
+    rows: parse_side(rows),
+    columns: parse_side(columns),
+  }
+}
+
+fn parse_feed(arguments: [Str]) -> Command {
+  [lot, _, ..] = arguments else fail Refusal.bad_arguments
+  :feed(parse_name(lot), parse_rows(arguments[1..]))
+}
+
+fn parse_cull(arguments: [Str]) -> Command {
+  [tray, cell] = arguments else fail Refusal.bad_arguments
+  :cull(parse_number(tray), parse_spot(cell))
 }
 
 fn parse_bar(grippers_word: Str, spacing_word: Str) -> Bar {
