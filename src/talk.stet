@@ -1,13 +1,12 @@
-// Handles one connection, which has a robot of its own. A reply is any number of lines of data, and
-// then a line that begins with OK or ERR.
+// Runs one connection, which has a robot of its own: reads its lines, sends its replies and ends
+// it.
 import net
 import tasks
 import server/listener
+import ./commands
 import ./protocol { Command }
 import ./refusal { Refusal }
-import ./replies
 import ./robot { Robot }
-import ./schedule { Pause }
 
 const max_line_size = 64 << 10
 
@@ -102,63 +101,14 @@ fn goodbye_for_line(reason: listener.EndReason, input_left: [u8]) -> Text? {
 fn respond(edit connection: listener.Connection, edit robot: Robot, command: Command) {
   claim never fails Refusal.unknown_command
 
-  reply: Text = match command {
-    :set_up(bar, sparse_percent) => {
-      robot.set_up(bar, sparse_percent)
-      "OK\n"
-    }
-    :declare_lot(lot) => {
-      robot.declare_lot(lot)
-      "OK\n"
-    }
-    :feed(lot, rows) => "OK {robot.feed(lot, rows)}\n"
-    :finish_lot(lot) => {
-      robot.finish_lot(lot)
-      "OK\n"
-    }
-    :set_condition(gripper, condition) => {
-      robot.set_condition(gripper, condition)
-      "OK\n"
-    }
-    :cull(tray, spot) => {
-      robot.cull(tray, spot)
-      "OK\n"
-    }
-    :map(tray) => "{replies.tray_map(robot.tray(tray))}OK\n"
-    :step => if step(edit connection, edit robot) is some(pause) {
-      "OK {pause.name}\n"
-    } else {
-      "OK\n"
-    }
-    :run => "OK {run(edit connection, edit robot).name}\n"
-    :collect => if robot.collect() is some(tray) {
-      "{replies.tray_map(tray)}OK\n"
-    } else {
-      "OK none\n"
-    }
-    :status => "{replies.status(robot.machine)}OK\n"
-    :quit => "OK\n"
-  }
+  reply = commands.carry_out(edit robot, command, action_line => {
+    send(edit connection, action_line)
+
+    // Connections share one core, so a long run has to give the others their turns.
+    if not tasks.yield_now() { fail listener.EndReason.aborted }
+  })
 
   send(edit connection, reply)
-}
-
-fn run(edit connection: listener.Connection, edit robot: Robot) -> Pause {
-  loop {
-    if step(edit connection, edit robot) is some(pause) { return pause }
-  }
-}
-
-// Has the robot do one thing, and reports it. If it did nothing, returns why.
-fn step(edit connection: listener.Connection, edit robot: Robot) -> Pause? {
-  match robot.step() {
-    :acted(event) => send(edit connection, replies.event_line(robot.machine, event))
-    :paused(pause) => return pause
-  }
-
-  // Connections share one core, so a long run has to give the others their turns.
-  if not tasks.yield_now() { fail listener.EndReason.aborted }
-  none
 }
 
 // It keeps reading, or a client that sends its whole script first would never get to the replies.
