@@ -29,22 +29,24 @@ pub const options: listener.Options = listener.Options {
   limits: tasks.Limits { cpu: :per_slice(10s), memory: 96 << 20 },
 }
 
-pub fn handle_connection(edit connection: listener.Connection) {
-  // No refusal ends the connection, unless it's of an unknown command on the first line.
-  claim if succeeds {
-    protocol.parse returned :quit
-      or (protocol.parse.calls.size == 1 and protocol.parse failed Refusal.unknown_command)
-  }
+// Whether just one line has been parsed so far, and it was an unknown command.
+spec fn is_only_line_unknown() -> Bool {
+  protocol.parse.calls.size == 1 and protocol.parse failed Refusal.unknown_command
+}
 
+pub fn handle_connection(edit connection: listener.Connection) {
+  // The server only chooses to hang up after QUIT, or an unknown command on the first line.
+  claim if succeeds { protocol.parse returned :quit or is_only_line_unknown() }
+
+  // Failing ends the connection too, so no refusal may escape that way. It only fails if the
+  // connection itself did, in a read, a send or the pause between two actions.
   claim if fails {
     listener.Connection.read_line failed _ or send failed _ or respond failed listener.EndReason(_)
   }
 
   // Nothing runs on a connection that begins with an unknown command.
   claim before respond(_, _, command) { last protocol.parse returned command }
-  claim before protocol.parse(_) {
-    not (protocol.parse.calls.size == 1 and protocol.parse failed Refusal.unknown_command)
-  }
+  claim before protocol.parse(_) { not is_only_line_unknown() }
 
   // Only a line that has an ending is run.
   claim before protocol.parse(line) { last listener.Connection.read_line returned line }
@@ -52,7 +54,7 @@ pub fn handle_connection(edit connection: listener.Connection) {
   var robot = Robot(), is_first_line = true  // Blank lines don't count.
   loop {
     invariant is_first_line == (protocol.parse.calls.size == 0)
-    invariant not (protocol.parse.calls.size == 1 and protocol.parse failed Refusal.unknown_command)
+    invariant not is_only_line_unknown()
 
     line = read_line(edit connection)
     if line.trim().is_empty() { continue }
@@ -76,25 +78,12 @@ pub fn handle_connection(edit connection: listener.Connection) {
 fn read_line(edit connection: listener.Connection) -> List<u8> {
   connection.mark_idle()  // A shutdown doesn't wait for a connection that is between requests.
   connection.read_line(max_line_size) catch reason {
-    // Unlike send_goodbye, this waits for a client that has replies still to read.
-    if goodbye_for_line(reason, connection.buffered()) is some(goodbye) {
+    if goodbye_for(reason, connection.buffered()) is :after_replies(goodbye) {
       send(edit connection, goodbye)
       connection.mark_idle()  // Failing in the middle of a reply would reset the connection.
     }
 
     fail reason
-  }
-}
-
-// The listener leaves no input if it closed the connection for speaking HTTP or the like.
-fn goodbye_for_line(reason: listener.EndReason, input_left: [u8]) -> Text? {
-  // The listener reads a byte past the limit before it objects, in case that's a carriage return.
-  line = input_left.strip_suffix("\r") else input_left
-  match reason {
-    :too_long => "BYE line_too_long\n"
-    :closed if line.size > max_line_size => "BYE line_too_long\n"
-    :closed if not line.trim().is_empty() => "BYE unended_line\n"
-    else => none
   }
 }
 
@@ -118,11 +107,26 @@ fn send(edit connection: listener.Connection, text: Str) {
 
 // The listener calls this whenever a connection ends, unless handle_connection returned normally.
 pub fn send_goodbye(socket: net.Conn, reason: listener.EndReason) {
+  if goodbye_for(reason) is :on_closing(goodbye) { _ = Net.write(socket, goodbye) }
+}
+
+// What a client is told as its connection ends, and when.
+type Goodbye =
+  | after_replies(Text)  // Like a reply, it waits for a client that has others still to read.
+  | on_closing(Text)     // It's given up after two seconds, if unread replies leave no room for it.
+  | silence
+
+// The listener leaves no input if it closed the connection for speaking HTTP or the like.
+fn goodbye_for(reason: listener.EndReason, input_left: [u8] = []) -> Goodbye {
+  // The listener reads a byte past the limit before it objects, in case that's a carriage return.
+  line = input_left.strip_suffix("\r") else input_left
   match reason {
-    :full => _ = Net.write(socket, "BYE busy\n")
-    :idle => _ = Net.write(socket, "BYE idle\n")
-    :draining => _ = Net.write(socket, "BYE shutting_down\n")
-    :too_long | :closed => {}  // read_line has sent any goodbye for these.
-    :stopped(_) | :aborted => {}
+    :too_long => :after_replies("BYE line_too_long\n")
+    :closed if line.size > max_line_size => :after_replies("BYE line_too_long\n")
+    :closed if not line.trim().is_empty() => :after_replies("BYE unended_line\n")
+    :full => :on_closing("BYE busy\n")
+    :idle => :on_closing("BYE idle\n")
+    :draining => :on_closing("BYE shutting_down\n")
+    :closed | :stopped(_) | :aborted => :silence
   }
 }
