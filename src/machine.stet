@@ -95,10 +95,10 @@ pub type Machine {
   claim @trays_fed == @fed.size
   claim @seedlings_fed == @fed.sum(tray => tray.seedling_count)
   claim @seedlings_collected == @collected.sum(tray => tray.seedling_count)
-  claim @discards_collected == @collected.sum(tray => tray.discard_count())
+  claim @discards_collected == @collected.sum(tray => tray.discards.size)
   claim @seedlings_fed
     == @trays.sum(tray => tray.seedling_count)
-      + @trays.sum(tray => tray.discard_count())
+      + @trays.sum(tray => tray.discards.size)
       + @grippers.count(held => held is not none)
       + @seedlings_collected
       + @discards_collected
@@ -112,7 +112,7 @@ spec fn good_in(trays: [Tray], lot: Lot) -> Int {
 }
 
 spec fn lost_in(trays: [Tray], lot: Lot) -> Int {
-  trays.sum(tray => if tray.lot == lot { tray.losses.size } else { 0 })
+  trays.sum(tray => if tray.lot == lot { tray.dropped_or_culled_count() } else { 0 })
 }
 
 spec fn released_in(trays: [Tray], lot: Lot, outcome: Outcome) -> Int {
@@ -165,7 +165,7 @@ spec fn Machine.losing_among(self, grippers: Int) -> Int {
 // Whether it's recorded as dropped, on the donor of the latest pick's lot.
 pub spec fn Machine.has_dropped(self, picked: Picked) -> Bool {
   any tray in @trays {
-    tray.stage is :donor and @picked_lot == tray.lot and tray.losses.has(picked.as_drop())
+    tray.stage is :donor and @picked_lot == tray.lot and tray.discards.has(picked.as_drop())
   }
 }
 
@@ -270,7 +270,7 @@ pub fn Machine.collect(edit self) -> Tray? {
   slot = try @trays.find_where(tray => tray.stage is :released(_))
   tray = @trays.remove(slot)
   @seedlings_collected += tray.seedling_count
-  @discards_collected += tray.discard_count()
+  @discards_collected += tray.discards.size
   @collected = proof_only(@collected + [tray])
   tray
 }
@@ -283,13 +283,13 @@ pub fn Machine.totals(self) -> Totals {
   claim result.fed == @fed.sum(tray => tray.cells.count(cell => cell is not none))
   claim result.in_trays == @trays.sum(tray => tray.cells.count(cell => cell is not none))
   claim result.in_grippers == @grippers.count(held => held is not none)
-  claim result.discarded == (@trays + @collected).sum(tray => tray.discards.size + tray.losses.size)
+  claim result.discarded == (@trays + @collected).sum(tray => tray.discards.size)
 
   Totals {
     fed: @seedlings_fed,
     in_trays: @trays.sum(tray => tray.seedling_count),
     in_grippers: @grippers.count(held => held is not none),
-    discarded: @discards_collected + @trays.sum(tray => tray.discard_count()),
+    discarded: @discards_collected + @trays.sum(tray => tray.discards.size),
     collected: @seedlings_collected,
   }
 }
@@ -456,7 +456,8 @@ fn Machine.drop(edit self, slot: Int) -> List<Transfer> {
 
   var transfers = List<Transfer>()
   for gripper in 0..@bar.grippers {
-    invariant @trays[slot].losses.size == (old @trays)[slot].losses.size + transfers.size
+    invariant @trays[slot].dropped_or_culled_count()
+      == (old @trays)[slot].dropped_or_culled_count() + transfers.size
     invariant transfers.size == (old self).losing_among(gripper)
     invariant every earlier in 0..gripper { @is_gripper_after_drop(old self, earlier) }
     invariant transfers.is_empty()

@@ -1,7 +1,7 @@
 // Writes the lines of data that go in replies. On the wire, everything is numbered from 1.
 import ./lots { Lot, Seedling }
 import ./machine { Event, Machine, Transfer }
-import ./trays { Stage, Tray }
+import ./trays { Cause, Stage, Tray }
 
 // Describes what the machine has just done.
 pub fn event_line(machine: Machine, event: Event) -> Text {
@@ -32,15 +32,10 @@ pub fn tray_map(tray: Tray) -> Text {
     lines.add("\n")
   }
 
-  for seedling in tray.discards {
-    defect = tray.lot.defect_of(seedling.reading) else panic("only failures are blown out")
-    cell = cell_word(tray.lot, seedling.origin.cell)
-    lines.add("DISCARD {cell} {seedling_word(seedling)} {defect.name}\n")
-  }
-
-  for loss in tray.losses {
-    cell = cell_word(tray.lot, loss.cell)
-    lines.add("DISCARD {cell} {word_in_cell(tray, loss.cell, loss.seedling)} {loss.cause.name}\n")
+  for discard in tray.discards {
+    cell = cell_word(tray.lot, discard.cell)
+    seedling = word_in_cell(tray, discard.cell, discard.seedling)
+    lines.add("DISCARD {cell} {seedling} {cause_word(discard.cause)}\n")
   }
 
   lines
@@ -77,6 +72,14 @@ fn stage_word(stage: Stage) -> Str {
     :waiting => "waiting"
     :donor => "donor"
     :released(outcome) => outcome.name
+  }
+}
+
+fn cause_word(cause: Cause) -> Str {
+  match cause {
+    :blown_out(defect) => defect.name
+    :dropped => "dropped"
+    :culled => "culled"
   }
 }
 

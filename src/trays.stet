@@ -1,5 +1,5 @@
 // One tray. Other modules can't write its fields, so its claims hold for every tray there is.
-import ./lots { Lot, Place, Reading, Seedling }
+import ./lots { Defect, Lot, Place, Reading, Seedling }
 
 pub type Stage =
   | ungraded           // It's as it was fed in.
@@ -13,16 +13,17 @@ pub type Outcome = complete | partial | empty
 pub data Picked { seedling: Seedling, cell: Int }
 
 pub type Cause =
-  | dropped  // A gripper picked it, and then let it fall.
-  | culled   // An inspector pulled it out by hand.
+  | blown_out(Defect)  // It failed the grade.
+  | dropped            // A gripper picked it, and then let it fall.
+  | culled             // An inspector pulled it out by hand.
 
-// A seedling that passed the grade and was lost later, and the cell that it was last in.
-pub data Loss { seedling: Seedling, cell: Int, cause: Cause }
+// A seedling that was discarded, and the cell that it was last in.
+pub data Discard { seedling: Seedling, cell: Int, cause: Cause }
 
-pub fn Picked.as_drop(self) -> Loss {
+pub fn Picked.as_drop(self) -> Discard {
   claim result.seedling == @seedling and result.cell == @cell and result.cause is :dropped
 
-  Loss { seedling: @seedling, cell: @cell, cause: :dropped }
+  Discard { seedling: @seedling, cell: @cell, cause: :dropped }
 }
 
 pub type Tray {
@@ -31,9 +32,8 @@ pub type Tray {
   pub readonly stage: Stage,
   pub readonly cells: List<Seedling?>,
   pub readonly seedling_count: Int,
-  pub readonly discards: List<Seedling> = [],  // What was blown out of this tray.
-  pub readonly losses: List<Loss> = [],        // What it has lost since, oldest first.
-  returned_cells: List<Int> = [],              // Their own seedlings left, and were planted back.
+  pub readonly discards: List<Discard> = [],  // Oldest first.
+  returned_cells: List<Int> = [],             // Their own seedlings left, and were planted back.
 }
   claim @cells.size == @lot.cell_count()
   claim @seedling_count == @cells.count(cell => cell is not none)
@@ -48,7 +48,9 @@ pub type Tray {
     if cell is some(seedling) { @lot.accepts(seedling) }
   }
   claim @stage is :ungraded or @seedling_count == @good_count()
-  claim every seedling in @discards { not @lot.accepts(seedling) }
+  claim every discard in @discards {
+    if discard.cause is :blown_out(_) { not @lot.accepts(discard.seedling) }
+  }
 
   // A complete tray has a good seedling in every cell, and an empty one has none at all.
   claim if @stage is :released(:complete) {
@@ -61,8 +63,9 @@ pub type Tray {
   // A tray that's full or empty is never passed off as partial.
   claim if @stage is :released(:partial) { 0 < @seedling_count < @cells.size }
 
-  // A lost seedling is never taken up again.
-  claim every method except [record_drop, cull] { @losses == old @losses }
+  // A discarded seedling is never taken up again. These three only add to the record.
+  claim every method except [grade, record_drop, cull] { @discards == old @discards }
+  claim if @stage is :ungraded { @discards.is_empty() }
 
 pub fn Tray.new(number: Int, lot: Lot, readings: [Reading?]) -> Tray {
   require readings.size == lot.cell_count()
@@ -77,7 +80,7 @@ pub fn Tray.new(number: Int, lot: Lot, readings: [Reading?]) -> Tray {
     }
   }
 
-  claim result.discard_count() == 0
+  claim result.discards.is_empty()
   claim every seedling: Seedling {
     result.copies_of(seedling) <= Int(seedling.origin.tray == number)
   }
@@ -94,7 +97,7 @@ pub fn Tray.new(number: Int, lot: Lot, readings: [Reading?]) -> Tray {
 
 // Whether each row and column holds just what was described there, and is its seedling's origin.
 pub spec fn Tray.is_as_described(self, rows: [List<Reading?>]) -> Bool {
-  @stage is :ungraded and @discard_count() == 0 and every row, readings in rows {
+  @stage is :ungraded and @discards.is_empty() and every row, readings in rows {
     every column, reading in readings {
       at = row * @lot.columns + column
       @cells.get(at) is some(cell) and match cell {
@@ -107,16 +110,18 @@ pub spec fn Tray.is_as_described(self, rows: [List<Reading?>]) -> Bool {
   }
 }
 
-// How many times a seedling appears here, in a cell or among the discards and losses.
+// How many times a seedling appears here, in a cell or among the discards.
 pub spec fn Tray.copies_of(self, seedling: Seedling) -> Int {
-  @cells.count(cell => cell == seedling)
-    + @discards.count(discard => discard == seedling)
-    + @losses.count(loss => loss.seedling == seedling)
+  @cells.count(cell => cell == seedling) + @discards.count(discard => discard.seedling == seedling)
 }
 
 // How many of its seedlings meet the grade, whether or not they've been graded yet.
 pub spec fn Tray.good_count(self) -> Int {
   @cells.count(cell => cell is some(seedling) and @lot.accepts(seedling))
+}
+
+pub spec fn Tray.dropped_or_culled_count(self) -> Int {
+  @discards.count(discard => discard.cause is :dropped | :culled)
 }
 
 pub fn Tray.gap_count(self) -> Int { @cells.size - @seedling_count }
@@ -125,9 +130,6 @@ pub fn Tray.gap_count(self) -> Int { @cells.size - @seedling_count }
 pub fn Tray.was_moved_to(self, cell: Int, seedling: Seedling) -> Bool {
   seedling.origin != Place { tray: @number, cell } or @returned_cells.has(cell)
 }
-
-// A lost seedling counts as discarded.
-pub fn Tray.discard_count(self) -> Int { @discards.size + @losses.size }
 
 pub fn Tray.is_on_bench(self) -> Bool { @stage is :waiting | :donor }
 
@@ -142,10 +144,11 @@ pub fn Tray.grade(edit self) {
   claim every seedling: Seedling { @copies_of(seedling) == old @copies_of(seedling) }
   claim @seedling_count + @discards.size == old @seedling_count + old @discards.size
   claim @good_count() == old @good_count()
+  claim @dropped_or_culled_count() == 0
 
   for at in 0..@cells.size {
-    if @cells[at] is some(seedling) and @lot.defect_of(seedling.reading) is not none {
-      @discards.push(seedling)
+    if @cells[at] is some(seedling) and @lot.defect_of(seedling.reading) is some(defect) {
+      @discards.push(Discard { seedling, cell: at, cause: :blown_out(defect) })
       @cells[at] = none
       @seedling_count -= 1
     }
@@ -177,9 +180,9 @@ pub fn Tray.lift(edit self, cell: Int) -> Seedling? {
 
 pub fn Tray.record_drop(edit self, take picked: Picked) {
   proved require @stage is :donor
-  claim @losses == old @losses + [picked.as_drop()]
+  claim @discards == old @discards + [picked.as_drop()]
 
-  @losses.push(picked.as_drop())
+  @discards.push(picked.as_drop())
 }
 
 // A released tray's outcome has to stay true, so a complete one keeps all of its seedlings, and a
@@ -196,8 +199,7 @@ pub fn Tray.can_cull(self, cell: Int) -> Bool {
 pub spec fn Tray.is_after_cull(self, before: Tray, cell: Int) -> Bool {
   some(some(seedling)) = before.cells.get(cell) else return false
   @cells == before.cells.with_item_at(cell, none)
-    and @losses == before.losses + [Loss { seedling, cell, cause: :culled }]
-    and @discards == before.discards
+    and @discards == before.discards + [Discard { seedling, cell, cause: :culled }]
     and @number == before.number
     and @lot == before.lot
     and @stage == before.stage
@@ -209,7 +211,7 @@ pub fn Tray.cull(edit self, cell: Int) {
 
   seedling = @cells[cell].take() else panic("only a seedling is culled")
   @seedling_count -= 1
-  @losses.push(Loss { seedling, cell, cause: :culled })
+  @discards.push(Discard { seedling, cell, cause: :culled })
 }
 
 // This is the only way into a cell, and every caller has to prove that the cell is empty.
