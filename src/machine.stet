@@ -72,9 +72,9 @@ pub type Machine {
   // A lot has one donor at a time, which stays until the trip from it is over.
   claim every lot: Lot { Int(@held_count(lot) > 0) <= @donor_count(lot) <= 1 }
 
-  // Each lot keeps all of its good seedlings in its trays and the grippers, unless they're lost.
+  // Each lot's good seedlings are in its trays and the grippers, unless dropped or culled.
   claim every lot: Lot {
-    good_in(@fed, lot) - @lost_count(lot)
+    good_in(@fed, lot) - @dropped_or_culled_count(lot)
       == good_in(@trays, lot) + @held_count(lot) + good_in(@collected, lot)
   }
   claim every tray in @collected { tray.stage is :released(_) }
@@ -111,7 +111,7 @@ spec fn good_in(trays: [Tray], lot: Lot) -> Int {
   trays.sum(tray => if tray.lot == lot { tray.good_count() } else { 0 })
 }
 
-spec fn lost_in(trays: [Tray], lot: Lot) -> Int {
+spec fn dropped_or_culled_in(trays: [Tray], lot: Lot) -> Int {
   trays.sum(tray => if tray.lot == lot { tray.dropped_or_culled_count() } else { 0 })
 }
 
@@ -122,15 +122,15 @@ spec fn released_in(trays: [Tray], lot: Lot, outcome: Outcome) -> Int {
 // How many of the seedlings that were fed in as this lot meet its grade.
 pub spec fn Machine.good_fed(self, lot: Lot) -> Int { good_in(@fed, lot) }
 
-// How many of a lot's seedlings were lost after grading, including from trays since collected.
-pub spec fn Machine.lost_count(self, lot: Lot) -> Int {
-  lost_in(@trays, lot) + lost_in(@collected, lot)
+// How many of a lot's seedlings were dropped or culled, including from trays since collected.
+pub spec fn Machine.dropped_or_culled_count(self, lot: Lot) -> Int {
+  dropped_or_culled_in(@trays, lot) + dropped_or_culled_in(@collected, lot)
 }
 
 pub spec fn Machine.good_left(self, lot: Lot) -> Int {
   claim result >= 0
 
-  @good_fed(lot) - @lost_count(lot)
+  @good_fed(lot) - @dropped_or_culled_count(lot)
 }
 
 // How many of a lot's trays have been released with this outcome, including those since collected.
@@ -152,12 +152,14 @@ pub spec fn Machine.held_count(self, lot: Lot) -> Int {
 }
 
 // How many of a lot's seedlings are in broken or slipping grippers.
-pub spec fn Machine.losing_count(self, lot: Lot) -> Int {
-  if @picked_lot == lot { @losing_among(@grippers.size) } else { 0 }
+pub spec fn Machine.due_drop_count(self, lot: Lot) -> Int {
+  if @picked_lot == lot { @due_drops_before(@grippers.size) } else { 0 }
 }
 
-spec fn Machine.losing_among(self, grippers: Int) -> Int {
-  range_list(0, grippers).count(
+// How many of the grippers before `end` are due to drop a seedling. A drop works along the bar, so
+// its proof needs this count for the part that's done.
+spec fn Machine.due_drops_before(self, end: Int) -> Int {
+  range_list(0, end).count(
     gripper => @grippers.get(gripper) is some(some(_)) and @conditions.get(gripper) != :working
   )
 }
@@ -215,13 +217,13 @@ pub fn Machine.loaded_grippers(self) -> List<Int> {
 }
 
 // Whether a gripper holds a seedling while it's broken or slipping.
-pub fn Machine.is_losing(self, gripper: Int) -> Bool {
+pub fn Machine.is_due_to_drop(self, gripper: Int) -> Bool {
   @grippers[gripper] is not none and @conditions[gripper] is not :working
 }
 
 pub fn Machine.is_drop_due(self) -> Bool {
   for gripper in 0..@grippers.size {
-    if @is_losing(gripper) { return true }
+    if @is_due_to_drop(gripper) { return true }
   }
 
   false
@@ -314,7 +316,8 @@ pub spec fn Machine.allows(self, action: Action) -> Bool {
 spec fn Machine.is_after_drop(self, before: Machine) -> Bool {
   @bar == before.bar
     and (every lot: Lot {
-      @lost_count(lot) == before.lost_count(lot) + before.losing_count(lot)
+      @dropped_or_culled_count(lot)
+        == before.dropped_or_culled_count(lot) + before.due_drop_count(lot)
     })
     and every gripper in 0..@bar.grippers { @is_gripper_after_drop(before, gripper) }
 }
@@ -343,11 +346,13 @@ pub fn Machine.perform(edit self, action: Action) -> Event {
         + Int(action.job is :release and tray.lot == lot and not tray.is_done())
   }
 
-  // No action but a drop loses seedlings or changes a gripper's condition.
+  // No action but a drop discards a good seedling or changes a gripper's condition.
   claim if action.job is :drop {
     @is_after_drop(old self)
   } else {
-    @conditions == old @conditions and every lot: Lot { @lost_count(lot) == old @lost_count(lot) }
+    @conditions == old @conditions and every lot: Lot {
+      @dropped_or_culled_count(lot) == old @dropped_or_culled_count(lot)
+    }
   }
 
   claim every gripper, condition in @conditions {
@@ -458,23 +463,24 @@ fn Machine.drop(edit self, slot: Int) -> List<Transfer> {
   for gripper in 0..@bar.grippers {
     invariant @trays[slot].dropped_or_culled_count()
       == (old @trays)[slot].dropped_or_culled_count() + transfers.size
-    invariant transfers.size == (old self).losing_among(gripper)
+    invariant transfers.size == (old self).due_drops_before(gripper)
     invariant every earlier in 0..gripper { @is_gripper_after_drop(old self, earlier) }
     invariant transfers.is_empty()
-      == every earlier in 0..gripper { not (old self).is_losing(earlier) }
+      == every earlier in 0..gripper { not (old self).is_due_to_drop(earlier) }
     invariant every later in gripper..@grippers.size {
       @grippers[later] == (old @grippers)[later] and @conditions[later] == (old @conditions)[later]
     }
 
-    if @is_losing(gripper) {
-      transfers.push(Transfer { gripper, cell: @lose_seedling(gripper, slot) })
+    if @is_due_to_drop(gripper) {
+      transfers.push(Transfer { gripper, cell: @drop_seedling(gripper, slot) })
     }
   }
 
   // The progress is that this lot, and no other, has fewer seedlings left.
   prove every lot: Lot {
-    @lost_count(lot)
-      == old @lost_count(lot) + if lot == @trays[slot].lot { transfers.size } else { 0 }
+    @dropped_or_culled_count(lot)
+      == old @dropped_or_culled_count(lot)
+        + if lot == @trays[slot].lot { transfers.size } else { 0 }
   }
 
   transfers
@@ -503,8 +509,8 @@ fn Machine.open_gripper(edit self, gripper: Int, slot: Int, cell: Int) {
 }
 
 // Returns the cell that it was picked from.
-fn Machine.lose_seedling(edit self, gripper: Int, slot: Int) -> Int {
-  proved require 0 <= gripper < @grippers.size and @is_losing(gripper)
+fn Machine.drop_seedling(edit self, gripper: Int, slot: Int) -> Int {
+  proved require 0 <= gripper < @grippers.size and @is_due_to_drop(gripper)
   proved require @trays.get(slot) is some(tray) and tray.stage is :donor and @picked_lot == tray.lot
 
   picked = @grippers[gripper].take() else panic("only a loaded gripper drops")

@@ -37,14 +37,16 @@ pub type Robot {
     every name in @policy.finished_lots { (old @policy.finished_lots).has(name) }
   }
 
-  // Only the client causes a fault, and only a step or a cull loses a seedling.
+  // Only the client causes a fault, and only a step or a cull discards a good seedling.
   claim every method except [set_condition] {
     every gripper, condition in @machine.conditions {
       condition is :working or (old @machine.conditions).get(gripper) == condition
     }
   }
   claim every method except [step, cull] {
-    every lot: Lot { @machine.lost_count(lot) == old @machine.lost_count(lot) }
+    every lot: Lot {
+      @machine.dropped_or_culled_count(lot) == old @machine.dropped_or_culled_count(lot)
+    }
   }
 
   // A lot is never changed or reopened.
@@ -201,7 +203,8 @@ pub fn Robot.step(edit self) -> Step {
 
   // The seedlings that are dropped are just those that broken and slipping grippers held.
   claim every lot: Lot {
-    @machine.lost_count(lot) == old @machine.lost_count(lot) + old @machine.losing_count(lot)
+    @machine.dropped_or_culled_count(lot)
+      == old @machine.dropped_or_culled_count(lot) + old @machine.due_drop_count(lot)
   }
 
   // Each goes on the donor's record. A slip is then over, and a break isn't.
