@@ -31,10 +31,17 @@ pub fn Lot.cell_at(self, spot: Spot) -> Int? {
 // What the client says is growing in a cell.
 pub data Reading { species: Name, leaf_area: LeafArea }
 
-pub data Place { tray: Int, cell: Int }
-
 // Its origin is where it was when it was fed in, which tells it apart from every other seedling.
-pub data Seedling { lot: Name, reading: Reading, origin: Place }
+pub data Seedling {
+  lot: Name,
+  reading: Reading,
+  origin_tray: Int,
+  origin_cell: u16,         // It's kept small, since seedlings take most of a connection's memory.
+  has_moved: Bool = false,  // A gripper has planted it, even if that was back at its origin.
+}
+
+// The seedling as it was fed in, which is how the proofs follow it through its moves.
+pub spec fn Seedling.as_fed(self) -> Seedling { Seedling { ..self, has_moved: false } }
 
 pub type Defect = wrong_species | weak
 

@@ -50,17 +50,17 @@ pub type Machine {
     if held is some(picked) { @picked_lot is some(lot) and lot.accepts(picked.seedling) }
   }
 
-  // No seedling is lost, duplicated or altered.
+  // No seedling is lost, duplicated or altered, apart from being marked as moved.
   claim every seedling: Seedling {
     copies_in(@fed, seedling)
       == copies_in(@trays, seedling)
-        + @grippers.count(held => held is some(picked) and picked.seedling == seedling)
+        + @grippers.count(held => held is some(picked) and picked.seedling.as_fed() == seedling)
         + copies_in(@collected, seedling)
   }
 
   // No two seedlings are alike, since their origins differ. So each is in exactly one place.
   claim every seedling: Seedling {
-    copies_in(@fed, seedling) <= Int(seedling.origin.tray <= @trays_fed)
+    copies_in(@fed, seedling) <= Int(seedling.origin_tray <= @trays_fed)
   }
 
   // Trays are kept in the order of their numbers, so no two share one.

@@ -34,7 +34,7 @@ pub fn tray_map(tray: Tray) -> Text {
 
   for discard in tray.discards {
     cell = cell_word(tray.lot, discard.cell)
-    seedling = word_in_cell(tray, discard.cell, discard.seedling)
+    seedling = word_on_map(tray.lot, discard.seedling)
     lines.add("DISCARD {cell} {seedling} {cause_word(discard.cause)}\n")
   }
 
@@ -87,17 +87,16 @@ fn cell_word(lot: Lot, cell: Int) -> Text { "r{cell / lot.columns + 1}c{cell % l
 
 fn contents_word(tray: Tray, cell: Int) -> Text {
   seedling = tray.cells[cell] else return "."
-  word_in_cell(tray, cell, seedling)
+  word_on_map(tray.lot, seedling)
 }
 
-// It only gives the origin of a seedling that has been moved.
-fn word_in_cell(tray: Tray, cell: Int, seedling: Seedling) -> Text {
-  if not tray.was_moved_to(cell, seedling) { return seedling_word(seedling) }
-  moved_seedling_word(tray.lot, seedling)
+// A map only gives the origin of a seedling that has been moved.
+fn word_on_map(lot: Lot, seedling: Seedling) -> Text {
+  if seedling.has_moved { moved_seedling_word(lot, seedling) } else { seedling_word(seedling) }
 }
 
 fn moved_seedling_word(lot: Lot, seedling: Seedling) -> Text {
-  "{seedling_word(seedling)}@t{seedling.origin.tray}{cell_word(lot, seedling.origin.cell)}"
+  "{seedling_word(seedling)}@t{seedling.origin_tray}{cell_word(lot, seedling.origin_cell)}"
 }
 
 fn seedling_word(seedling: Seedling) -> Text {

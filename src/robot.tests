@@ -91,7 +91,7 @@ test "a seedling that's moved twice keeps its first origin" {
   for _ in 0..5 { robot.feed_all(["######."]) }
   expect robot.decisions().has("RELEASE 2 empty")
 
-  origins = robot.machine.trays[2..].filter_map(tray => tray.cells[6]?.origin)
-  expect origins.map(origin => (origin.tray, origin.cell)).sorted()
+  moved = robot.machine.trays[2..].filter_map(tray => tray.cells[6])
+  expect moved.map(seedling => (seedling.origin_tray, seedling.origin_cell)).sorted()
     == [(1, 6), (2, 3), (2, 4), (2, 5), (2, 6)]
 }

@@ -1,5 +1,5 @@
 // One tray. Other modules can't write its fields, so its claims hold for every tray there is.
-import ./lots { Defect, Lot, Place, Reading, Seedling }
+import ./lots { Defect, Lot, Reading, Seedling }
 
 pub type Stage =
   | ungraded           // It's as it was fed in.
@@ -33,7 +33,6 @@ pub type Tray {
   pub readonly cells: List<Seedling?>,
   pub readonly seedling_count: Int,
   pub readonly discards: List<Discard> = [],  // Oldest first.
-  returned_cells: List<Int> = [],             // Their own seedlings left, and were planted back.
 }
   claim @cells.size == @lot.cell_count()
   claim @seedling_count == @cells.count(cell => cell is not none)
@@ -75,20 +74,22 @@ pub fn Tray.new(number: Int, lot: Lot, readings: [Reading?]) -> Tray {
   claim every at, cell in result.cells {
     match cell {
       some(seedling) => readings[at] == seedling.reading
-        and seedling.origin == Place { tray: number, cell: at }
+        and seedling.origin_tray == number
+        and seedling.origin_cell == at
       none => readings[at] is none
     }
   }
 
   claim result.discards.is_empty()
   claim every seedling: Seedling {
-    result.copies_of(seedling) <= Int(seedling.origin.tray == number)
+    result.copies_of(seedling) <= Int(seedling.origin_tray == number)
   }
 
   cells = List.filled_by(readings.size, cell => readings[cell].map(reading => Seedling {
     lot: lot.name,
     reading,
-    origin: Place { tray: number, cell },
+    origin_tray: number,
+    origin_cell: u16(cell),
   }))
 
   seedling_count = cells.count(cell => cell is not none)
@@ -102,8 +103,8 @@ pub spec fn Tray.is_as_described(self, rows: [List<Reading?>]) -> Bool {
       at = row * @lot.columns + column
       @cells.get(at) is some(cell) and match cell {
         some(seedling) => reading == seedling.reading
-          and seedling.origin.tray == @number
-          and seedling.origin.cell == at
+          and seedling.origin_tray == @number
+          and seedling.origin_cell == at
         none => reading is none
       }
     }
@@ -112,7 +113,8 @@ pub spec fn Tray.is_as_described(self, rows: [List<Reading?>]) -> Bool {
 
 // How many times a seedling appears here, in a cell or among the discards.
 pub spec fn Tray.copies_of(self, seedling: Seedling) -> Int {
-  @cells.count(cell => cell == seedling) + @discards.count(discard => discard.seedling == seedling)
+  @cells.count(cell => cell is some(occupant) and occupant.as_fed() == seedling)
+    + @discards.count(discard => discard.seedling.as_fed() == seedling)
 }
 
 // How many of its seedlings meet the grade, whether or not they've been graded yet.
@@ -125,11 +127,6 @@ pub spec fn Tray.dropped_or_culled_count(self) -> Int {
 }
 
 pub fn Tray.gap_count(self) -> Int { @cells.size - @seedling_count }
-
-// Whether a seedling that's in this cell, or was lost from it, had been planted there.
-pub fn Tray.was_moved_to(self, cell: Int, seedling: Seedling) -> Bool {
-  seedling.origin != Place { tray: @number, cell } or @returned_cells.has(cell)
-}
 
 pub fn Tray.is_on_bench(self) -> Bool { @stage is :waiting | :donor }
 
@@ -219,7 +216,7 @@ pub fn Tray.plant(edit self, cell: Int, take seedling: Seedling) {
   proved require 0 <= cell < @cells.size and @cells[cell] is none
   proved require @stage is :waiting and @lot.accepts(seedling)
 
-  if not @was_moved_to(cell, seedling) { @returned_cells.push(cell) }
+  seedling.has_moved = true
   @cells[cell] = seedling
   @seedling_count += 1
 }
