@@ -210,6 +210,9 @@ pub fn Machine.set_condition(edit self, gripper: Int, condition: Condition) {
 
 pub fn Machine.is_loaded(self) -> Bool { @grippers.any(held => held is not none) }
 
+// The lot of the seedlings in the grippers. Only ask while they hold some.
+pub fn Machine.held_lot(self) -> read Lot { @picked_lot else panic("a load comes from a pick") }
+
 pub fn Machine.loaded_grippers(self) -> List<Int> {
   List
     .filled_by(@grippers.size, gripper => gripper)

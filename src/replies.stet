@@ -47,8 +47,7 @@ pub fn status(machine: Machine) -> Text {
 
   for gripper, held in machine.grippers {
     picked = held else continue
-    lot = machine.picked_lot else panic("a load comes from a pick")
-    lines.add("GRIPPER {gripper + 1} {moved_seedling_word(lot, picked.seedling)}\n")
+    lines.add("GRIPPER {gripper + 1} {moved_seedling_word(machine.held_lot(), picked.seedling)}\n")
   }
 
   for gripper, condition in machine.conditions {

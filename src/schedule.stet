@@ -104,8 +104,7 @@ pub fn choose(machine: Machine, policy: Policy) -> Choice {
 
 // The donor that the load was picked from.
 fn picked_slot(machine: Machine) -> Int {
-  lot = machine.picked_lot else panic("a load comes from a pick")
-  find_donor(machine, lot) else panic("a donor stays until the trip is over")
+  find_donor(machine, machine.held_lot()) else panic("a donor stays until the trip is over")
 }
 
 fn next_stop(machine: Machine) -> Action {
@@ -113,7 +112,7 @@ fn next_stop(machine: Machine) -> Action {
   claim machine.allows(result) and result.job is :plant(_)
   claim progress.is_useful(machine, result)
 
-  lot = machine.picked_lot else panic("a load comes from a pick")
+  lot = machine.held_lot()
   slot = waiting_slots(machine, lot).first() else panic("a pick takes no more than can be planted")
   position = planner.choose_stop(machine.bar, machine.loaded_grippers(), machine.trays[slot])
   Action { slot, job: :plant(position) }
