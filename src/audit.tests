@@ -10,18 +10,24 @@ fn pine_lot(name: Name, rows: Side, columns: Side) -> Lot {
   Lot { name, species: "pine", min_leaf_area: 300, rows, columns }
 }
 
-test "a shift keeps every rule, in any order" (bar: Bar, sparse_percent: Percent, seed: u32) {
-  var rng = random.new(seed)
+const wide_lot = pine_lot("wide", rows: 1, columns: 32)
 
-  // The first two lots differ only in their names.
-  north = pine_lot("north", rows: 1 + rng.below(3), columns: 1 + rng.below(8))
-  wide = Lot { name: "wide", species: "fir", min_leaf_area: 1, rows: 1, columns: 32 }
-  var shift = Shift(bar, sparse_percent, [north, Lot { ..north, name: "south" }, wide])
+// They share one random shape, so they differ only in their names.
+fn small_lots(edit rng: random.Rng, names: [Name]) -> List<Lot> {
+  rows = 1 + rng.below(3)
+  columns = 1 + rng.below(8)
+  names.map(name => pine_lot(name, rows, columns))
+}
+
+test "a shift in any order passes the audit" (bar: Bar, sparse_percent: Percent, seed: u32) {
+  var rng = random.new(seed)
+  fir = Lot { ..wide_lot, species: "fir", min_leaf_area: 1 }
+  var shift = Shift(bar, sparse_percent, small_lots(edit rng, ["north", "south"]) + [fir])
   shift.work(edit rng, commands: 60)
   shift.close()
 }
 
-test "so does a shift of tall trays" (bar: Bar, sparse_percent: Percent, seed: u32) {
+test "a shift of tall trays passes the audit" (bar: Bar, sparse_percent: Percent, seed: u32) {
   var rng = random.new(seed)
   tall = pine_lot("tall", rows: 4 + rng.below(29), columns: 1 + rng.below(4))
   var shift = Shift(bar, sparse_percent, [tall, pine_lot("tallest", rows: 32, columns: 2)])
@@ -29,7 +35,7 @@ test "so does a shift of tall trays" (bar: Bar, sparse_percent: Percent, seed: u
   shift.close()
 }
 
-test "so does a shift that fills the robot" (sparse_percent: Percent, seed: u32) {
+test "a shift that fills the robot passes the audit" (sparse_percent: Percent, seed: u32) {
   set_time_limit(120s)
   var rng = random.new(seed)
   lots = List.filled_by(50, i => pine_lot("L{i}", rows: 1, columns: 8))
@@ -47,24 +53,22 @@ test "so does a shift that fills the robot" (sparse_percent: Percent, seed: u32)
   shift.close()
 }
 
-test "so does a shift of the largest trays" {
+test "a shift of the largest trays passes the audit" {
   largest = pine_lot("largest", rows: 32, columns: 32)
   var rng = random.new(1), shift = Shift(Bar { grippers: 4, spacing: 1 }, 50, [largest])
   for _ in 0..3 { shift.feed(largest, random_tray(edit rng, largest)) }
   shift.close()
 }
 
-test "so does a shift whose grippers fail" (bar: Bar, sparse_percent: Percent, seed: u32) {
+test "a shift with faults passes the audit" (bar: Bar, sparse_percent: Percent, seed: u32) {
   var rng = random.new(seed)
-  north = pine_lot("north", rows: 1 + rng.below(3), columns: 1 + rng.below(8))
-  wide = pine_lot("wide", rows: 1, columns: 32)
-  var shift = Shift(bar, sparse_percent, [north, Lot { ..north, name: "south" }, wide])
+  var shift = Shift(bar, sparse_percent, small_lots(edit rng, ["north", "south"]) + [wide_lot])
   shift.work_with_faults(edit rng, rounds: 60)
   shift.close()
 }
 
 // Random faults seldom meet a seedling on its second move, so this aims a slip at each of those.
-test "so does a shift that drops seedlings that were moved before" {
+test "a shift that drops seedlings on their second move passes the audit" {
   lot = pine_lot("north", rows: 2, columns: 4)
   var shift = Shift(Bar { grippers: each(1..=4), spacing: 1 }, 25, [lot]), slips = 0
 
@@ -89,7 +93,7 @@ test "so does a shift that drops seedlings that were moved before" {
   shift.close()
 }
 
-test "so does a full robot that stalls" {
+test "a full robot that stalls passes the audit" {
   lots = List.filled_by(50, i => pine_lot("L{i}", rows: 1, columns: 4))
   var rng = random.new(1), shift = Shift(Bar { grippers: 2, spacing: 1 }, 50, lots)
   for lot in lots + lots { shift.feed(lot, " pine:300 pine:300 pine:300 .") }
@@ -102,10 +106,13 @@ test "so does a full robot that stalls" {
   shift.close()
 }
 
-test "so does a shift with culls and faults" (bar: Bar, sparse_percent: Percent, seed: u32) {
+test "a shift with culls and faults passes the audit" (
+  bar: Bar,
+  sparse_percent: Percent,
+  seed: u32,
+) {
   var rng = random.new(seed)
-  north = pine_lot("north", rows: 1 + rng.below(3), columns: 1 + rng.below(8))
-  var shift = Shift(bar, sparse_percent, [north, pine_lot("wide", rows: 1, columns: 32)])
+  var shift = Shift(bar, sparse_percent, small_lots(edit rng, ["north"]) + [wide_lot])
   for _ in 0..40 {
     shift.work_with_faults(edit rng, rounds: 1)
     shift.inspect(edit rng)
@@ -116,7 +123,7 @@ test "so does a shift with culls and faults" (bar: Bar, sparse_percent: Percent,
 
 // Trays that are about equally full change places with a cull or two. So trips turn, and donors go
 // back to wait.
-test "so does a shift that's inspected after each action" (bar: Bar, seed: u32) {
+test "a shift that's inspected after each action passes the audit" (bar: Bar, seed: u32) {
   var rng = random.new(seed)
   lot = pine_lot("north", rows: 2, columns: 6)
   var shift = Shift(bar, 50, [lot])
@@ -132,7 +139,7 @@ test "so does a shift that's inspected after each action" (bar: Bar, seed: u32) 
 }
 
 // Random culls seldom send a seedling back to its first cell, so these are aimed to.
-test "so does a shift that drops a seedling that came home" {
+test "a shift that drops a seedling that's back in its first cell passes the audit" {
   lot = pine_lot("north", rows: 1, columns: 6)
   var shift = Shift(Bar { grippers: 1, spacing: 1 }, 50, [lot])
   shift.feed(lot, " . . pine:300 pine:301 pine:302 pine:303")

@@ -137,7 +137,7 @@ test "any bar makes the plain planner's trip over the widest tray" (bar: Bar, se
   expect_plain_trip(bar, all_grippers(bar), donor, target)
 }
 
-test "so does a bar with grippers missing" (bar: Bar, seed: u32) {
+test "a bar with grippers missing makes the plain planner's trip" (bar: Bar, seed: u32) {
   var rng = random.new(seed)
   unbroken = all_grippers(bar).filter(_ => rng.below(2) == 0)
   rows = 1 + rng.below(3)
