@@ -34,7 +34,6 @@
   the first column as it can.
 - A slip waits for as long as its gripper is empty. Breaking or repairing the gripper cancels it.
 - A seedling of another species is discarded as `wrong_species`, whatever its leaf area.
-- A robot with 100 trays that are all of different lots takes no more until the client finishes a lot.
 - Each lot keeps its donor while other lots are worked on.
 - Finishing a lot twice is harmless.
 - A tray's number is never used again on its connection, and a refused tray takes none.
@@ -42,7 +41,3 @@
 - A negative number gets `bad_number`. A gripper's number that's all digits gets `no_such_gripper`
   however long it is, though a tray's gets `bad_number` if it's over 2^63 - 1.
 - A cell's row and column may have leading zeros, like any other number, so `r01c02` is `r1c2`.
-- A blank line is ignored, and gets no reply.
-- A line that's too long gets `BYE line_too_long` even if it's blank. A carriage return at its end
-  doesn't count toward its length, whether or not a newline follows.
-- A client that sends much more than 8 MB without reading is cut off after an hour.
